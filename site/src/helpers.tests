@@ -1,0 +1,19 @@
+import ./plan
+import ./setting { Setting, all_on, thrown }
+import ./tower { Tower }
+
+// Worked out by hand, this tower has four answers:
+//   with 4 off, PLANT and BRAND
+//   with 2 and 4 off, PANT and BAND
+//   with 3 and 4 off, PLAN and BRAN
+//   with 2, 3 and 4 off, PAN and BAN
+pub const small_plan = "P1L2A1X4N1T3-Q4B1R2A1N1D3"
+
+pub fn tower_of(text: Str) -> Tower { plan.read(text) else panic("a test's plan is wrong") }
+
+// The setting that has just these switches off. They're numbered from 1, as on the page.
+pub fn off(switches: [Int]) -> Setting {
+  var setting = all_on
+  for number in switches { setting = thrown(setting, number - 1) }
+  setting
+}

@@ -1,0 +1,92 @@
+// A tower's windows and wiring, and what it spells under a setting.
+import ./setting { Circuit, Setting, is_on, max_switches }
+import ./words
+
+pub const max_floors = 7
+pub const max_width = 9
+
+pub type Letter = u8 where 'A' <= it <= 'Z'
+
+// A window has room for just one circuit, so it can't be on two, or on none.
+pub data Window { letter: Letter, circuit: Circuit }
+
+// The windows are in order from left to right.
+pub data Floor { windows: List<Window> }
+
+// The floors are in the order that they're read, from the roof down.
+pub type Tower { pub readonly floors: List<Floor>, pub readonly switch_count: Int }
+  claim 1 <= @switch_count <= max_switches
+  claim 2 <= @floors.size <= max_floors
+  claim 1 <= @floors[0].windows.size <= max_width
+  claim every floor in @floors { floor.windows.size == @floors[0].windows.size }
+  // Every window has a switch, and every switch reaches more than one floor.
+  claim every floor in @floors {
+    every window in floor.windows { window.circuit < @switch_count }
+  }
+  claim every circuit in 0..@switch_count {
+    @floors.count(floor => floor.windows.any(window => window.circuit == circuit)) >= 2
+  }
+
+// Returns none unless the floors and their wiring keep the rules above.
+pub fn Tower.of(floors: List<Floor>, switch_count: Int) -> Tower? {
+  claim if result is some(tower) {
+    tower.floors == floors and tower.switch_count == switch_count
+  }
+
+  if not (1 <= switch_count <= max_switches and 2 <= floors.size <= max_floors) { return none }
+  width = floors[0].windows.size
+  if not (1 <= width <= max_width and floors.all(floor => floor.windows.size == width)) {
+    return none
+  }
+
+  if floors.any(floor => floor.windows.any(window => window.circuit >= switch_count)) {
+    return none
+  }
+
+  for circuit in 0..switch_count {
+    if floors.count(floor => floor.windows.any(window => window.circuit == circuit)) < 2 {
+      return none
+    }
+  }
+
+  Tower { floors, switch_count }
+}
+
+pub fn Tower.width(self) -> Int { @floors[0].windows.size }
+
+pub fn Tower.window_count(self) -> Int { @floors.size * @width() }
+
+pub fn Tower.setting_count(self) -> Int { 1 << @switch_count }
+
+// The letters that still glow, from left to right.
+pub fn Floor.reading(self, setting: Setting) -> Text {
+  claim result.bytes
+    == @windows.filter(window => is_on(setting, window.circuit)).map(window => u8(window.letter))
+
+  var letters = ""
+  for window in @windows {
+    if is_on(setting, window.circuit) { letters.push(window.letter) }
+  }
+
+  letters
+}
+
+pub fn Floor.spells_word(self, setting: Setting) -> Bool { words.is_listed(@reading(setting)) }
+
+// This is the only test of an answer. It knows nothing of what the tower's maker had in mind.
+pub fn Tower.is_solved(self, setting: Setting) -> Bool {
+  claim result == every floor in @floors { words.is_listed(floor.reading(setting)) }
+
+  @floors.all(floor => floor.spells_word(setting))
+}
+
+// The score: how many windows are dark.
+pub fn Tower.darkness(self, setting: Setting) -> Int {
+  claim 0 <= result <= @window_count()
+
+  @floors.sum(floor => floor.windows.count(window => not is_on(setting, window.circuit)))
+}
+
+pub fn Tower.readings(self, setting: Setting) -> List<Text> {
+  @floors.map(floor => floor.reading(setting))
+}

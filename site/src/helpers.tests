@@ -1,4 +1,5 @@
 import ./plan
+import ./puzzle { Puzzle }
 import ./setting { Setting, all_on, thrown }
 import ./tower { Tower }
 
@@ -10,6 +11,8 @@ import ./tower { Tower }
 pub const small_plan = "P1L2A1X4N1T3-Q4B1R2A1N1D3"
 
 pub fn tower_of(text: Str) -> Tower { plan.read(text) else panic("a test's plan is wrong") }
+
+pub fn puzzle_of(text: Str) -> Puzzle { Puzzle.of(tower_of(text)) else panic("it has no answer") }
 
 // The setting that has just these switches off. They're numbered from 1, as on the page.
 pub fn off(switches: [Int]) -> Setting {

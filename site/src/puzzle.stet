@@ -42,3 +42,7 @@ pub fn answers(tower: Tower) -> List<Setting> {
 }
 
 pub fn Puzzle.darkest_score(self) -> Int { @tower.darkness(@darkest) }
+
+pub fn Puzzle.is_answer(self, setting: Setting) -> Bool {
+  setting < @tower.setting_count() and @tower.is_solved(setting)
+}

@@ -1,7 +1,5 @@
-import ./helpers { off, small_plan, tower_of }
+import ./helpers { off, puzzle_of, small_plan, tower_of }
 import ./words
-
-fn puzzle_of(plan: Str) -> Puzzle { Puzzle.of(tower_of(plan)) else panic("it has no answer") }
 
 test "every answer is found, and the darkest is chosen" {
   puzzle = puzzle_of(small_plan)

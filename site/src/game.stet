@@ -1,0 +1,88 @@
+// One person's attempt at a puzzle.
+import ./flock
+import ./puzzle { Puzzle }
+import ./setting { Circuit, Setting, all_on, is_on, thrown }
+
+pub type Game {
+  pub readonly puzzle: Puzzle,
+  pub readonly setting: Setting,
+  // The darkest answer that the player has found so far.
+  pub readonly best: Setting?,
+}
+  // The switches never leave the settings that the puzzle's search went through.
+  claim @setting < @puzzle.tower.setting_count()
+  claim if @best is some(best) { @puzzle.is_answer(best) }
+  // Whatever solves the tower is counted, whether or not anyone planned it.
+  claim if @puzzle.tower.is_solved(@setting) {
+    @best is some(best) and @puzzle.tower.darkness(best) >= @puzzle.tower.darkness(@setting)
+  }
+
+// Starts a game, or takes one up again. What's passed in may have been edited in storage, so a
+// setting that the tower doesn't have is dropped, and so is a best that doesn't solve it.
+pub fn Game.new(puzzle: Puzzle, setting: Setting = all_on, best: Setting? = none) -> Game {
+  claim if setting < puzzle.tower.setting_count() { result.setting == setting }
+  claim if best is some(saved) and puzzle.is_answer(saved) {
+    result.best is some(kept) and puzzle.tower.darkness(kept) >= puzzle.tower.darkness(saved)
+  }
+
+  start = if setting < puzzle.tower.setting_count() { setting } else { all_on }
+  checked = if best is some(saved) and puzzle.is_answer(saved) { best } else { none }
+  Game { puzzle, setting: start, best: better_of(puzzle, checked, start) }
+}
+
+fn better_of(puzzle: Puzzle, best: Setting?, setting: Setting) -> Setting? {
+  if not puzzle.tower.is_solved(setting) { return best }
+  earlier = best else return setting
+  if puzzle.tower.darkness(setting) > puzzle.tower.darkness(earlier) { setting } else { earlier }
+}
+
+// A switch that the tower doesn't have is ignored.
+pub fn Game.throw(edit self, circuit: Circuit) {
+  claim every other in 0..@puzzle.tower.switch_count {
+    (is_on(@setting, other) == is_on(old @setting, other)) == (other != circuit)
+  }
+
+  claim @keeps_best_of(old self)
+
+  if circuit < @puzzle.tower.switch_count { @move_to(thrown(@setting, circuit)) }
+}
+
+pub fn Game.switch_all_on(edit self) {
+  claim @setting == all_on and @keeps_best_of(old self)
+
+  @move_to(all_on)
+}
+
+fn Game.move_to(edit self, setting: Setting) {
+  proved require setting < @puzzle.tower.setting_count()
+
+  @setting = setting
+  @best = better_of(@puzzle, @best, setting)
+}
+
+// No move loses the player's best score, or credits them with a setting that they didn't reach.
+spec fn Game.keeps_best_of(self, earlier: Game) -> Bool {
+  @puzzle == earlier.puzzle
+    and (@best == earlier.best or @best == @setting)
+    and if earlier.best is some(before) {
+      @best is some(now) and @puzzle.tower.darkness(now) >= @puzzle.tower.darkness(before)
+    } else {
+      true
+    }
+}
+
+pub fn Game.darkness(self) -> Int { @puzzle.tower.darkness(@setting) }
+
+// How many birds get through as the switches stand. It's none while the flock has to wait.
+pub fn Game.birds(self) -> Int? {
+  claim (result is not none) == @puzzle.tower.is_solved(@setting)
+  claim (result == flock.size)
+    == (@puzzle.tower.is_solved(@setting) and @darkness() == @puzzle.darkest_score())
+
+  if not @puzzle.tower.is_solved(@setting) { return none }
+  flock.birds_through(@darkness(), @puzzle.darkest_score())
+}
+
+pub fn Game.best_birds(self) -> Int? {
+  flock.birds_through(@puzzle.tower.darkness(try @best), @puzzle.darkest_score())
+}

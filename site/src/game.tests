@@ -1,0 +1,37 @@
+import ./helpers { off, puzzle_of, small_plan }
+
+test "the flock waits for an answer, and more of it passes a darker one" {
+  var game = Game(puzzle_of(small_plan))
+  expect game.birds() is none and game.best_birds() is none
+  game.throw(3)
+  expect game.birds() == 33
+  game.throw(1)
+  expect game.birds() == 66
+  game.throw(2)
+  expect game.birds() == 100
+}
+
+test "the best answer outlasts a brighter one, and starting over" {
+  var game = Game(puzzle_of(small_plan), setting: off([2, 4]))
+  game.throw(1)
+  expect game.birds() == 33 and game.best_birds() == 66
+  game.switch_all_on()
+  expect game.birds() is none and game.best == off([2, 4])
+}
+
+test "a darker tower that spells nothing isn't a best" {
+  var game = Game(puzzle_of(small_plan))
+  game.throw(0)
+  expect game.darkness() == 6 and game.best is none
+}
+
+test "a switch that the tower doesn't have does nothing" {
+  var game = Game(puzzle_of(small_plan))
+  game.throw(4)
+  expect game.setting == all_on
+}
+
+test "a saved game that doesn't fit the tower is dropped" {
+  game = Game(puzzle_of(small_plan), setting: off([5]), best: each(off([1]), off([4, 5])))
+  expect game.setting == all_on and game.best is none
+}

@@ -1,0 +1,123 @@
+/* Everything is measured in cells. A cell is as wide as lets the tower fit the scene both ways. */
+.facade {
+  --sign-width: clamp(5.4rem, 22cqw, 11rem);
+  --cell: min(
+    (100cqw - var(--sign-width) - 0.75rem) / (var(--columns) + 0.4),
+    max(2.2rem, var(--headroom) / (var(--floors) * 1.25 + var(--columns) * 0.22 + 1)),
+    4.75rem
+  );
+  position: relative;
+  isolation: isolate;
+  display: grid;
+  justify-items: center;
+  width: calc(var(--cell) * (var(--columns) + 0.4));
+  margin-right: var(--sign-width);
+}
+
+.glow {
+  position: absolute;
+  inset: -35% -75%;
+  z-index: -1;
+  background: radial-gradient(closest-side, #ffc45e70, #ff9d5c22 55%, transparent);
+  pointer-events: none;
+  transition: opacity 0.6s;
+}
+
+.crown { display: block; width: 70%; overflow: visible }
+.steps { fill: var(--stone); stroke: var(--stone-edge) }
+.mast, .fluting { stroke: var(--stone-edge); stroke-width: 1.4 }
+.beacon { fill: #ff6b6b; animation: blink 3s infinite }
+
+@keyframes blink { 50% { opacity: 0.15 } }
+
+.floors {
+  position: relative;
+  width: 100%;
+  padding: calc(var(--cell) * 0.2);
+  background: linear-gradient(90deg, #232b57, var(--stone) 30%, #141a3a);
+  box-shadow: inset 0 2px var(--stone-edge), inset 1px 0 var(--stone-edge), inset -1px 0 #252d5a;
+}
+
+.floor { position: relative; display: flex }
+
+.lobby {
+  width: 104%;
+  height: calc(var(--cell) * 0.6);
+  border-top: 2px solid var(--stone-edge);
+  background:
+    linear-gradient(#3b4178, #232852) 50% 100% / 12% 72% no-repeat,
+    repeating-linear-gradient(90deg, #161c3e 0 2%, #0b0f28 2% 7%);
+}
+
+.window {
+  position: relative;
+  display: grid;
+  width: var(--cell);
+  height: calc(var(--cell) * 1.25);
+  padding: calc(var(--cell) * 0.13) calc(var(--cell) * 0.08) calc(var(--cell) * 0.17);
+  background: none;
+  cursor: pointer;
+  touch-action: manipulation;
+  user-select: none;
+}
+
+.glass {
+  display: grid;
+  place-items: center;
+  border-bottom: calc(var(--cell) * 0.06) solid var(--wire);
+  border-radius: 3px 3px 1px 1px;
+  padding-bottom: 0.2em;
+  font: 700 calc(var(--cell) * 0.52) / 1 var(--font-letters);
+  color: #6d77ab;
+  background: #090d25;
+  transition: background-color 0.25s, color 0.25s, box-shadow 0.25s;
+}
+
+.lit .glass {
+  color: #2b1c00;
+  background: linear-gradient(#ffffff55, transparent 55%) var(--lamp);
+  box-shadow: 0 0 calc(var(--cell) * 0.25) #ffc45e66;
+}
+
+.spelled .lit .glass { background-color: var(--mint); box-shadow: 0 0 calc(var(--cell) * 0.25) #86f0c355 }
+
+.tag {
+  position: absolute;
+  bottom: calc(var(--cell) * 0.04);
+  left: 50%;
+  z-index: 2;
+  min-width: 1.5em;
+  border-radius: 1em;
+  font: 700 max(9px, var(--cell) * 0.21) / 1.3 var(--font-letters);
+  text-align: center;
+  color: var(--night);
+  background: var(--wire);
+  box-shadow: 0 0 0 1.5px var(--stone);
+  translate: -50%;
+}
+
+.window:not(.lit) :is(.tag, .glass) { --dimmed: color-mix(in srgb, var(--wire) 35%, var(--night)) }
+.window:not(.lit) .tag { color: var(--moonlight); background: var(--dimmed) }
+.window:not(.lit) .glass { border-color: var(--dimmed) }
+
+.sign {
+  position: absolute;
+  inset: 0 auto 0 calc(100% + var(--cell) * 0.2);
+  display: flex;
+  flex-wrap: wrap;
+  align-content: center;
+  align-items: center;
+  gap: 0 0.25em;
+  width: var(--sign-width);
+  padding-left: 0.8em;
+  font: 600 calc(var(--sign-width) * 0.112) / 1.35 var(--font-letters);
+  letter-spacing: 0.06em;
+  color: var(--mist);
+  text-shadow: 0 1px 4px var(--night);
+}
+
+.spelled .sign { color: var(--mint) }
+
+@media (prefers-reduced-motion: reduce) {
+  .beacon { animation: none }
+}

@@ -1,0 +1,75 @@
+// The tower itself: a grid of windows, with what each floor spells beside it.
+import icons { Icon }
+import ./game { Game }
+import ./setting { Circuit, Setting, is_on }
+import ./tower { Floor, Window }
+
+pub view Facade(game: Game, on.throw: Circuit) {
+  live tower = game.puzzle.tower
+  live lit_share = 1.0 - F64(game.darkness()) / F64(@tower.window_count())
+
+  <div class="facade" style.--floors={@tower.floors.size} style.--columns={@tower.width()}>
+    <div class="glow" style.opacity={@lit_share * @lit_share}></div>
+    <Crown/>
+    <div class="floors">
+      for i, floor in @tower.floors key i {
+        <div
+          class="floor"
+          class.spelled={floor.spells_word(game.setting)}
+          role="group"
+          aria-label="Floor {@tower.floors.size - i}"
+        >
+          for column, window in floor.windows key column {
+            <Pane
+              window={window}
+              is_lit={is_on(game.setting, window.circuit)}
+              on.click={on.throw(window.circuit)}
+            />
+          }
+          <Reading floor={floor} setting={game.setting}/>
+        </div>
+      }
+    </div>
+    <div class="lobby"></div>
+  </div>
+}
+
+// Tab skips the windows, since the switchboard does the same job in far fewer stops.
+view Pane(window: Window, is_lit: Bool, ...button) {
+  live letter = "{Char(window.letter)}"
+  live number = window.circuit + 1
+
+  <button
+    class="plain window circuit-{@number}"
+    class.lit={is_lit}
+    tabindex="-1"
+    aria-label="{@letter}, {if is_lit { "lit" } else { "dark" }}, on switch {@number}"
+    ...
+  >
+    <span class="glass">{@letter}</span>
+    <span class="tag">"{@number}"</span>
+  </button>
+}
+
+view Reading(floor: Floor, setting: Setting) {
+  live letters = floor.reading(setting)
+
+  <p class="sign">
+    <span class="reading">
+      if @letters.is_empty() { "—" } else { {@letters} }
+    </span>
+    if floor.spells_word(setting) {
+      <Icon name={icons.check}/>
+      <span class="sr-only">" is a word"</span>
+    }
+  </p>
+}
+
+view Crown() {
+  <svg class="crown" viewBox="0 0 200 62" aria-hidden="true">
+    <path class="mast" d="M100 4V24"/>
+    <path class="steps" d="M14 63V52H46V41H70V31H88V22H112V31H130V41H154V52H186V63Z"/>
+    <path class="fluting" d="M94 27V62M100 27V62M106 27V62M79 36V62M121 36V62M58 46V62M142 46V62"/>
+    <circle class="beacon" cx="100" cy="4" r="1.8"/>
+  </svg>
+}

@@ -1,0 +1,36 @@
+// The screen on which a tower is played.
+import icons { Icon }
+import ./facade { Facade }
+import ./game { Game }
+import ./season { Night }
+import ./setting { all_on }
+import ./switchboard { Switchboard }
+
+pub view Play(night: Night, eyebrow: Str) {
+  var game = Game(night.puzzle)
+
+  <main class="play">
+    <header class="brief">
+      <p class="eyebrow">{eyebrow}</p>
+      <h1>{night.name}</h1>
+      <p>"Switch lights off until every floor spells a word."</p>
+      <p class="clue"><b>"Clue to the darkest answer: "</b>{night.clue}</p>
+    </header>
+    <div class="scene">
+      <Facade game={@game} on.throw={@game.throw(value)}/>
+    </div>
+    <div class="controls panel">
+      <Switchboard game={@game} on.throw={@game.throw(value)}/>
+      <div class="tools">
+        <button
+          class="ghost small"
+          disabled={@game.setting == all_on}
+          on.click={@game.switch_all_on()}
+        >
+          <Icon name={icons.rotate_ccw}/>
+          "All lights on"
+        </button>
+      </div>
+    </div>
+  </main>
+}

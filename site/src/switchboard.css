@@ -1,0 +1,46 @@
+.switchboard {
+  display: grid;
+  grid-template-columns: repeat(var(--columns), minmax(0, 3.6rem));
+  justify-content: center;
+  gap: 0.4rem;
+}
+
+.breaker {
+  display: block;
+  padding: 0.35rem;
+  border-radius: 9px;
+  background: linear-gradient(#2a3266, #1b2149);
+  box-shadow: inset 0 1px #ffffff22, 0 2px 3px #00000066;
+  cursor: pointer;
+  touch-action: manipulation;
+  user-select: none;
+}
+
+.slot {
+  display: block;
+  height: 3.1rem;
+  padding: 2px;
+  border-radius: 6px;
+  background: var(--street);
+  box-shadow: inset 0 2px 4px #000;
+}
+
+.lever {
+  display: grid;
+  place-items: center;
+  height: 58%;
+  border-radius: 4px;
+  font: 700 0.95rem / 1 var(--font-letters);
+  color: var(--moonlight);
+  background: color-mix(in srgb, var(--wire) 35%, var(--night));
+  box-shadow: inset 0 2px #ffffff22;
+  translate: 0 72%;
+  transition: translate 0.12s ease-in, background-color 0.2s;
+}
+
+[aria-checked="true"] .lever {
+  color: var(--night);
+  background: var(--wire);
+  box-shadow: inset 0 -3px #00000033, 0 0 10px color-mix(in srgb, var(--wire) 50%, transparent);
+  translate: 0;
+}

@@ -29,6 +29,7 @@ body { background: var(--night) }
   background: linear-gradient(var(--night), #121a48 55%, #2c2d68);
 }
 
+h1, h2, p { margin: 0 }
 h1, h2 { font-weight: 500; letter-spacing: 0 }
 
 .eyebrow {

@@ -3,13 +3,15 @@
   --sign-width: clamp(5.4rem, 22cqw, 11rem);
   --cell: min(
     (100cqw - var(--sign-width) - 0.75rem) / (var(--columns) + 0.4),
-    max(2.2rem, var(--headroom) / (var(--floors) * 1.25 + var(--columns) * 0.22 + 1)),
-    4.75rem
+    max(2.2rem, var(--headroom) / (var(--floors) * 1.25 + var(--columns) * 0.22 + 1.4)),
+    max(3.3rem, 7dvh)
   );
   position: relative;
   isolation: isolate;
   display: grid;
+  grid-template-rows: auto auto 1fr;
   justify-items: center;
+  min-height: 84%;
   width: calc(var(--cell) * (var(--columns) + 0.4));
   margin-right: var(--sign-width);
 }
@@ -34,24 +36,29 @@
   position: relative;
   width: 100%;
   padding: calc(var(--cell) * 0.2);
-  background: linear-gradient(90deg, #232b57, var(--stone) 30%, #141a3a);
-  box-shadow: inset 0 2px var(--stone-edge), inset 1px 0 var(--stone-edge), inset -1px 0 #252d5a;
+  background: var(--stone);
+  box-shadow: inset 0 2px var(--stone-edge), inset 1px 0 var(--stone-edge), inset -1px 0 var(--stone-edge);
 }
 
 .floor { position: relative; display: flex }
 
-.lobby {
-  width: 104%;
-  height: calc(var(--cell) * 0.6);
-  border-top: 2px solid var(--stone-edge);
+/* The floors below the puzzle are already dark. They make a short tower as tall as the others. */
+.lower-floors {
+  width: 100%;
+  min-height: calc(var(--cell) * 0.9);
+  padding-inline: calc(var(--cell) * 0.2);
   background:
-    linear-gradient(#3b4178, #232852) 50% 100% / 12% 72% no-repeat,
-    repeating-linear-gradient(90deg, #161c3e 0 2%, #0b0f28 2% 7%);
+    repeating-linear-gradient(var(--stone) 0 calc(var(--cell) * 0.2), transparent 0 calc(var(--cell) * 0.625)),
+    repeating-linear-gradient(90deg, var(--stone) 0 calc(var(--cell) * 0.08), #0d1230 0 calc(var(--cell) * 0.42), var(--stone) 0 calc(var(--cell) * 0.5)) content-box,
+    var(--stone);
+  box-shadow: inset 1px 0 var(--stone-edge), inset -1px 0 var(--stone-edge);
 }
 
 .window {
   position: relative;
   display: grid;
+  grid-template: 1fr / 1fr;
+  place-items: stretch;
   width: var(--cell);
   height: calc(var(--cell) * 1.25);
   padding: calc(var(--cell) * 0.13) calc(var(--cell) * 0.08) calc(var(--cell) * 0.17);

@@ -30,7 +30,7 @@ pub view Facade(game: Game, on.throw: Circuit) {
         </div>
       }
     </div>
-    <div class="lobby"></div>
+    <div class="lower-floors"></div>
   </div>
 }
 

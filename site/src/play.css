@@ -38,5 +38,4 @@
   }
 
   .brief { gap: 0.35rem; padding: 0 0.25rem 1rem }
-  .scene { padding-bottom: 1.25rem }
 }

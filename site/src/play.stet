@@ -2,6 +2,7 @@
 import icons { Icon }
 import ./facade { Facade }
 import ./game { Game }
+import ./scenery { Skyline }
 import ./season { Night }
 import ./setting { all_on }
 import ./switchboard { Switchboard }
@@ -17,6 +18,7 @@ pub view Play(night: Night, eyebrow: Str) {
       <p class="clue"><b>"Clue to the darkest answer: "</b>{night.clue}</p>
     </header>
     <div class="scene">
+      <Skyline/>
       <Facade game={@game} on.throw={@game.throw(value)}/>
     </div>
     <div class="controls panel">

@@ -3,6 +3,7 @@
 @palette { color: #5a6fe0 }
 
 :root {
+  --font-size: 0.9375rem;
   --radius: 10px;
   --font-heading: "Iowan Old Style", "Palatino Linotype", Palatino, Georgia, "Liberation Serif", serif;
   --font-letters: "Avenir Next", Futura, "Segoe UI", "Liberation Sans", sans-serif;

@@ -39,3 +39,24 @@ test "all the lights can be put back on" {
   tab.click("All lights on")
   expect tab.count(css(".window.lit")) == 21
 }
+
+test "pointing at a switch or a window traces its circuit, and throws nothing" {
+  tab = open_tab("/")
+  expect tab.count(css(".cable")) == 0
+  tab.hover(each("Switch 2", "Q, lit, on switch 2"))
+  expect tab.texts(css(".window.traced .glass")) == ["X", "Q", "Z"]
+  expect tab.texts(css(".breaker.traced")) == ["2"] and tab.count(css(".window.lit")) == 21
+
+  // The cable climbs to Z in the fifth column, then Q in the third and X in the fourth.
+  expect tab.attribute(css(".cable path"), "d") == "M40 200V30H45H20V20H25H30V10H35"
+  tab.hover(css("h1"))
+  expect tab.count(css(".traced")) == 0 and tab.count(css(".cable")) == 0
+}
+
+test "the keyboard's focus traces a circuit, and so does a finger after it lifts" {
+  tab = open_tab("/")
+  tab.focus("Switch 3")
+  expect tab.texts(css(".window.traced .glass")) == ["E", "T", "E", "A", "S"]
+  tab.tap("X, lit, on switch 2")
+  expect tab.texts(css(".window.traced .glass")) == ["X", "Q", "Z"]
+}

@@ -14,6 +14,7 @@
   min-height: 84%;
   width: calc(var(--cell) * (var(--columns) + 0.4));
   margin-right: var(--sign-width);
+  clip-path: inset(-100vh -200vw 0);
 }
 
 .glow {
@@ -106,6 +107,26 @@
 .window:not(.lit) :is(.tag, .glass) { --dimmed: color-mix(in srgb, var(--wire) 35%, var(--night)) }
 .window:not(.lit) .tag { color: var(--moonlight); background: var(--dimmed) }
 .window:not(.lit) .glass { border-color: var(--dimmed) }
+
+.traced .glass { outline: max(2px, var(--cell) * 0.055) solid var(--wire) }
+
+.cable {
+  position: absolute;
+  inset: calc(var(--cell) * 0.2);
+  width: calc(var(--cell) * var(--columns));
+  height: calc(var(--cell) * var(--floors) * 1.25);
+  overflow: visible;
+  pointer-events: none;
+  filter: drop-shadow(0 0 3px var(--wire));
+}
+
+.cable path {
+  fill: none;
+  stroke: var(--wire);
+  stroke-width: 2px;
+  stroke-linejoin: round;
+  vector-effect: non-scaling-stroke;
+}
 
 .sign {
   position: absolute;

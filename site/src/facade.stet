@@ -2,9 +2,11 @@
 import icons { Icon }
 import ./game { Game }
 import ./setting { Circuit, Setting, is_on }
-import ./tower { Floor, Window }
+import ./tower { Floor, Tower, Window }
+import ./wiring
 
-pub view Facade(game: Game, on.throw: Circuit) {
+// `traced` is the circuit that the player is pointing at, here or on the switchboard.
+pub view Facade(game: Game, edit traced: Circuit?, on.throw: Circuit) {
   live tower = game.puzzle.tower
   live lit_share = 1.0 - F64(game.darkness()) / F64(@tower.window_count())
 
@@ -23,12 +25,16 @@ pub view Facade(game: Game, on.throw: Circuit) {
             <Pane
               window={window}
               is_lit={is_on(game.setting, window.circuit)}
+              class.traced={@traced == window.circuit}
               on.click={on.throw(window.circuit)}
+              on.pointerenter={@traced = window.circuit}
+              on.pointerleave={if not event.touch { @traced = none }}
             />
           }
           <Reading floor={floor} setting={game.setting}/>
         </div>
       }
+      if @traced is some(circuit) { <Cable tower={@tower} circuit={circuit}/> }
     </div>
     <div class="lower-floors"></div>
   </div>
@@ -63,6 +69,19 @@ view Reading(floor: Floor, setting: Setting) {
       <span class="sr-only">" is a word"</span>
     }
   </p>
+}
+
+view Cable(tower: Tower, circuit: Circuit) {
+  live route = wiring.cable(tower, circuit)
+
+  <svg
+    class="cable circuit-{circuit + 1}"
+    viewBox="0 0 {tower.width() * wiring.cell} {tower.floors.size * wiring.cell}"
+    preserveAspectRatio="none"
+    aria-hidden="true"
+  >
+    <path d={@route}/>
+  </svg>
 }
 
 view Crown() {

@@ -4,11 +4,12 @@ import ./facade { Facade }
 import ./game { Game }
 import ./scenery { Skyline }
 import ./season { Night }
-import ./setting { all_on }
+import ./setting { Circuit, all_on }
 import ./switchboard { Switchboard }
 
 pub view Play(night: Night, eyebrow: Str) {
   var game = Game(night.puzzle)
+  var traced: Circuit? = none
 
   <main class="play">
     <header class="brief">
@@ -19,10 +20,10 @@ pub view Play(night: Night, eyebrow: Str) {
     </header>
     <div class="scene">
       <Skyline/>
-      <Facade game={@game} on.throw={@game.throw(value)}/>
+      <Facade game={@game} traced={edit @traced} on.throw={@game.throw(value)}/>
     </div>
     <div class="controls panel">
-      <Switchboard game={@game} on.throw={@game.throw(value)}/>
+      <Switchboard game={@game} traced={edit @traced} on.throw={@game.throw(value)}/>
       <div class="tools">
         <button
           class="ghost small"

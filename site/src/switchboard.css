@@ -16,6 +16,8 @@
   user-select: none;
 }
 
+.traced { box-shadow: 0 0 0 2px var(--wire) }
+
 .slot {
   display: block;
   height: 3.1rem;

@@ -1,7 +1,8 @@
 import ./game { Game }
 import ./setting { Circuit, is_on }
 
-pub view Switchboard(game: Game, on.throw: Circuit) {
+// A finger can't hover, so the circuit that it last touched stays traced after it lifts.
+pub view Switchboard(game: Game, edit traced: Circuit?, on.throw: Circuit) {
   live count = game.puzzle.tower.switch_count
 
   <div
@@ -16,7 +17,12 @@ pub view Switchboard(game: Game, on.throw: Circuit) {
         role="switch"
         aria-checked={is_on(game.setting, circuit)}
         aria-label="Switch {circuit + 1}"
+        class.traced={@traced == circuit}
         on.click={on.throw(circuit)}
+        on.pointerenter={@traced = circuit}
+        on.pointerleave={if not event.touch { @traced = none }}
+        on.focus={@traced = circuit}
+        on.blur={if @traced == circuit { @traced = none }}
       >
         <span class="slot"><span class="lever">"{circuit + 1}"</span></span>
       </button>

@@ -1,5 +1,6 @@
 // The tower itself: a grid of windows, with what each floor spells beside it.
 import icons { Icon }
+import ./birds { Flight, Waiting }
 import ./game { Game }
 import ./setting { Circuit, Setting, is_on }
 import ./tower { Floor, Tower, Window }
@@ -37,6 +38,12 @@ pub view Facade(game: Game, edit traced: Circuit?, on.throw: Circuit) {
       if @traced is some(circuit) { <Cable tower={@tower} circuit={circuit}/> }
     </div>
     <div class="lower-floors"></div>
+    // The key starts a new flight when one answer follows straight after another.
+    if game.birds() is some(through) {
+      <Flight key={game.setting} through={through}/>
+    } else {
+      <Waiting/>
+    }
   </div>
 }
 

@@ -30,7 +30,7 @@
 @media (width >= 56rem) {
   .play {
     --headroom: calc(100dvh - 8rem);
-    grid-template: "scene ." 1fr "scene brief" auto "scene controls" auto "scene ." 2fr / minmax(0, 1fr) 23rem;
+    grid-template: "scene ." clamp(0rem, 50dvh - 22rem, 12rem) "scene brief" auto "scene controls" auto "scene ." minmax(1rem, 1fr) / minmax(0, 1fr) 23rem;
     column-gap: 1rem;
     width: min(100%, 82rem);
     margin-inline: auto;

@@ -2,6 +2,7 @@
 import icons { Icon }
 import ./facade { Facade }
 import ./game { Game }
+import ./report { Report, Score }
 import ./scenery { Skyline }
 import ./season { Night }
 import ./setting { Circuit, all_on }
@@ -34,6 +35,8 @@ pub view Play(night: Night, eyebrow: Str) {
           "All lights on"
         </button>
       </div>
+      <Score game={@game}/>
+      <Report game={@game} afterword={night.afterword}/>
     </div>
   </main>
 }

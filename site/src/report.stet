@@ -1,0 +1,58 @@
+// The score, and what became of the flock.
+import ./flock
+import ./game { Game }
+
+pub view Score(game: Game) {
+  <dl class="score">
+    <div><dt>"Dark now"</dt><dd>"{game.darkness()}"</dd></div>
+    <div>
+      <dt>"Your best"</dt>
+      <dd>
+        if game.best is some(best) { "{game.puzzle.tower.darkness(best)}" } else { "—" }
+      </dd>
+    </div>
+    <div><dt>"Darkest possible"</dt><dd>"{game.puzzle.darkest_score()}"</dd></div>
+  </dl>
+}
+
+pub view Report(game: Game, afterword: Str) {
+  <div class="report" role="status">
+    match game.birds() {
+      none => <Unsolved game={game}/>
+      some(birds) if birds < flock.size => <TooBright game={game} birds={birds}/>
+      some(_) => <Darkest game={game} afterword={afterword}/>
+    }
+  </div>
+}
+
+view Unsolved(game: Game) {
+  live floors = game.puzzle.tower.floors
+  live spelled = @floors.count(floor => floor.spells_word(game.setting))
+
+  <h2>"The flock is waiting"</h2>
+  <p>
+    "{@spelled} of {@floors.size} floors {if @spelled == 1 { "spells" } else { "spell" }} a word."
+  </p>
+}
+
+view TooBright(game: Game, birds: Int) {
+  live more = game.puzzle.darkest_score() - game.darkness()
+
+  <h2 class="solved">"{birds} of {flock.size} birds got through"</h2>
+  <p>
+    "The rest are circling your lights. "
+    "The darkest answer has {@more.with_noun("more window", "more windows")} off."
+  </p>
+}
+
+view Darkest(game: Game, afterword: Str) {
+  live tower = game.puzzle.tower
+
+  <h2 class="solved">"All {flock.size} birds got through"</h2>
+  <p class="message">"“{@tower.readings(game.setting).join(" ")}”"</p>
+  if not afterword.is_empty() { <p>{afterword}</p> }
+  <p class="checked">
+    "We tried all {@tower.setting_count().with_commas()} settings, and found "
+    "{game.puzzle.answer_count.with_noun("answer", "answers")}. None is darker than yours."
+  </p>
+}

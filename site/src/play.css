@@ -6,6 +6,9 @@
 }
 
 .brief { grid-area: brief; z-index: 1; display: grid; gap: 0.2rem; padding: 0.25rem 1rem }
+
+/* Without the blur, the stars behind the text would look like punctuation. */
+.brief { backdrop-filter: blur(5px) }
 .brief h1 { font-size: clamp(1.5rem, 3vw, 2.2rem); line-height: 1.1 }
 .clue { color: var(--mist); font-style: italic }
 .clue b { font-style: normal; font-weight: 400; color: var(--lamp) }

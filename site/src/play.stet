@@ -1,7 +1,7 @@
 // The screen on which a tower is played.
 import icons { Icon }
 import ./facade { Facade }
-import ./game { Game }
+import ./progress { Move }
 import ./report { Report, Score }
 import ./scenery { Skyline }
 import ./season { Night }
@@ -9,8 +9,10 @@ import ./setting { Circuit, all_on }
 import ./switchboard { Switchboard }
 
 pub view Play(night: Night, eyebrow: Str) {
-  var game = Game(night.puzzle)
+  live game = progress.game_of(night.puzzle)
   var traced: Circuit? = none
+
+  fn make(move: Move) { progress.make(move, night.puzzle) }
 
   <main class="play">
     <header class="brief">
@@ -21,15 +23,15 @@ pub view Play(night: Night, eyebrow: Str) {
     </header>
     <div class="scene">
       <Skyline/>
-      <Facade game={@game} traced={edit @traced} on.throw={@game.throw(value)}/>
+      <Facade game={@game} traced={edit @traced} on.throw={make(:throw(value))}/>
     </div>
     <div class="controls panel">
-      <Switchboard game={@game} traced={edit @traced} on.throw={@game.throw(value)}/>
+      <Switchboard game={@game} traced={edit @traced} on.throw={make(:throw(value))}/>
       <div class="tools">
         <button
           class="ghost small"
           disabled={@game.setting == all_on}
-          on.click={@game.switch_all_on()}
+          on.click={make(:switch_all_on)}
         >
           <Icon name={icons.rotate_ccw}/>
           "All lights on"

@@ -1,0 +1,45 @@
+import test_tabs { css, open_tab }
+
+with test_tabs
+
+const first_plan = "V4I4O4X2L1E3T1-A4N4Q2T3H1E3M1-B4Y4P1A3Z2S1S3"
+
+test "the switches and the best score outlast a reload" {
+  tab = open_tab("/")
+  for number in [2, 1] { tab.click("Switch {number}") }
+  tab.reload()
+  expect tab.texts(css("[aria-checked=false]")) == ["1", "2"]
+  expect tab.texts(css(".score dd")) == ["9", "3", "10"]
+}
+
+test "two tabs play the same game, and neither loses the other's best" {
+  (first, second) = (open_tab("/"), open_tab("/"))
+  first.click("Switch 2")
+  second.click("Switch 4")
+  first.click("All lights on")
+  expect second.texts(css(".score dd")) == ["0", "10", "10"]
+  expect first.texts(css(".score dd")) == ["0", "10", "10"]
+}
+
+test "saved text that's damaged, or that claims a false best, starts a new game" {
+  tab = open_tab("/")
+  game = each(`{"setting":16,"best":15}`, `{"setting":-1}`, "7", "")
+  tab.store(:local, "games", "\{\"{first_plan}\":{game}}")
+  tab.reload()
+  expect tab.texts(css(".score dd")) == ["0", "—", "10"]
+  tab.click("Switch 2")
+  expect tab.is_visible("30 of 100 birds got through")
+}
+
+test "a saved game is found by its tower's plan" {
+  tab = open_tab("/")
+  tab.store(:local, "games", "\{\"{first_plan}\":\{\"setting\":1,\"best\":2}}")
+  expect tab.texts(css(".score dd")) == ["6", "3", "10"]
+}
+
+test "the game can be played when nothing can be saved" {
+  tab = open_tab("/")
+  tab.set_storage_full(true)
+  for number in [2, 4] { tab.click("Switch {number}") }
+  expect tab.is_visible("All 100 birds got through")
+}

@@ -1,11 +1,6 @@
-import ./play { Play }
-import ./scenery { Sky }
-import ./season
+// The page starts here. Its screens are in the files that this one imports.
+import calls { CallError }
+import ./city
+import ./layout { Layout, NotFound }
 
-view Page() {
-  <div class="page dark">
-    <Sky/>
-    <header></header>
-    <Play night={season.nights[0]} eyebrow="Night 1 of 12"/>
-  </div>
-}
+view Elsewhere(error: CallError) at else in Layout { <NotFound/> }

@@ -8,12 +8,14 @@ import ./season { Night }
 import ./setting { Circuit, all_on }
 import ./switchboard { Switchboard }
 
-pub view Play(night: Night, eyebrow: Str) {
+// The children say where to go next, and are shown once the tower has been solved.
+pub view Play(night: Night, eyebrow: Str, children: view()) {
   live game = progress.game_of(night.puzzle)
   var traced: Circuit? = none
 
   fn make(move: Move) { progress.make(move, night.puzzle) }
 
+  <title>"{night.name} · Lights Out for Migration"</title>
   <main class="play">
     <header class="brief">
       <p class="eyebrow">{eyebrow}</p>
@@ -39,6 +41,7 @@ pub view Play(night: Night, eyebrow: Str) {
       </div>
       <Score game={@game}/>
       <Report game={@game} afterword={night.afterword}/>
+      if @game.best is not none { children() }
     </div>
   </main>
 }

@@ -145,6 +145,7 @@
 }
 
 .spelled .sign { color: var(--mint) }
+.hint { flex-basis: 100%; font-size: max(0.65rem, 0.75em); white-space: pre; color: var(--lamp) }
 
 @media (prefers-reduced-motion: reduce) {
   .beacon { animation: none }

@@ -32,7 +32,7 @@ pub view Facade(game: Game, edit traced: Circuit?, on.throw: Circuit) {
               on.pointerleave={if not event.touch { @traced = none }}
             />
           }
-          <Reading floor={floor} setting={game.setting}/>
+          <Reading floor={floor} setting={game.setting} hint={game.hint(i)}/>
         </div>
       }
       if @traced is some(circuit) { <Cable tower={@tower} circuit={circuit}/> }
@@ -64,7 +64,7 @@ view Pane(window: Window, is_lit: Bool, ...button) {
   </button>
 }
 
-view Reading(floor: Floor, setting: Setting) {
+view Reading(floor: Floor, setting: Setting, hint: Text?) {
   live letters = floor.reading(setting)
 
   <p class="sign">
@@ -75,6 +75,7 @@ view Reading(floor: Floor, setting: Setting) {
       <Icon name={icons.check}/>
       <span class="sr-only">" is a word"</span>
     }
+    if hint is some(word) and word != @letters { <span class="hint">"try {word}"</span> }
   </p>
 }
 

@@ -8,6 +8,8 @@ pub type Game {
   pub readonly setting: Setting,
   // The darkest answer that the player has found so far.
   pub readonly best: Setting?,
+  // The floors, counted from the roof, whose darkest words the player has been told.
+  pub readonly hinted: List<Int>,
 }
   // The switches never leave the settings that the puzzle's search went through.
   claim @setting < @puzzle.tower.setting_count()
@@ -19,7 +21,12 @@ pub type Game {
 
 // Starts a game, or takes one up again. What's passed in may have been edited in storage, so a
 // setting that the tower doesn't have is dropped, and so is a best that doesn't solve it.
-pub fn Game.new(puzzle: Puzzle, setting: Setting = all_on, best: Setting? = none) -> Game {
+pub fn Game.new(
+  puzzle: Puzzle,
+  setting: Setting = all_on,
+  best: Setting? = none,
+  hinted: List<Int> = [],
+) -> Game {
   claim if setting < puzzle.tower.setting_count() { result.setting == setting }
   claim if best is some(saved) and puzzle.is_answer(saved) {
     result.best is some(kept) and puzzle.tower.darkness(kept) >= puzzle.tower.darkness(saved)
@@ -27,7 +34,7 @@ pub fn Game.new(puzzle: Puzzle, setting: Setting = all_on, best: Setting? = none
 
   start = if setting < puzzle.tower.setting_count() { setting } else { all_on }
   checked = if best is some(saved) and puzzle.is_answer(saved) { best } else { none }
-  Game { puzzle, setting: start, best: better_of(puzzle, checked, start) }
+  Game { puzzle, setting: start, best: better_of(puzzle, checked, start), hinted }
 }
 
 fn better_of(puzzle: Puzzle, best: Setting?, setting: Setting) -> Setting? {
@@ -85,4 +92,29 @@ pub fn Game.birds(self) -> Int? {
 
 pub fn Game.best_birds(self) -> Int? {
   flock.birds_through(@puzzle.tower.darkness(try @best), @puzzle.darkest_score())
+}
+
+// The word that the player has been told for this floor, if any.
+pub fn Game.hint(self, row: Int) -> Text? {
+  if not @hinted.has(row) { return none }
+  (try @puzzle.tower.floors.get(row)).reading(@puzzle.darkest)
+}
+
+// A hint goes to the highest floor where it would be news. Someone who has tied with the darkest
+// answer gets none, even if their words are different.
+pub fn Game.next_hint(self) -> Int? {
+  if @birds() == flock.size { return none }
+  for row, floor in @puzzle.tower.floors {
+    if not @hinted.has(row) and floor.reading(@setting) != floor.reading(@puzzle.darkest) {
+      return row
+    }
+  }
+
+  none
+}
+
+pub fn Game.take_hint(edit self) {
+  claim @setting == old @setting and @best == old @best
+
+  if @next_hint() is some(row) { @hinted.push(row) }
 }

@@ -35,3 +35,20 @@ test "a saved game that doesn't fit the tower is dropped" {
   game = Game(puzzle_of(small_plan), setting: off([5]), best: each(off([1]), off([4, 5])))
   expect game.setting == all_on and game.best is none
 }
+
+test "hints give the darkest words one floor at a time, and then run out" {
+  var game = Game(puzzle_of(small_plan))
+  game.take_hint()
+  expect game.hint(0) == "PAN" and game.hint(1) is none
+  game.take_hint()
+  expect game.hint(1) == "BAN" and game.next_hint() is none
+}
+
+test "a hint skips a floor that already has its darkest word" {
+  expect Game(puzzle_of("C1A1T1S2-D1O1X3X2-A1X3X3X3"), setting: off([2])).next_hint() == 1
+}
+
+test "an answer that ties with the darkest lets every bird through, and needs no hint" {
+  game = Game(puzzle_of("O1W1L1S2K2Y2-F1L1Y1A2I2R2"), setting: off([each(1, 2)]))
+  expect game.birds() == 100 and game.next_hint() is none
+}

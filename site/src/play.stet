@@ -38,6 +38,14 @@ pub view Play(night: Night, eyebrow: Str, children: view()) {
           <Icon name={icons.rotate_ccw}/>
           "All lights on"
         </button>
+        <button
+          class="ghost small"
+          disabled={@game.next_hint() is none}
+          on.click={make(:take_hint)}
+        >
+          <Icon name={icons.flashlight}/>
+          "Hint"
+        </button>
       </div>
       <Score game={@game}/>
       <Report game={@game} afterword={night.afterword}/>

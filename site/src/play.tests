@@ -95,3 +95,15 @@ test "spoiling an answer calls off the flight, but keeps the best score" {
   for number in [1, 4] { tab.click("Switch {number}") }
   expect tab.count(css(".passing")) == 30 and tab.texts(css(".score dd")) == ["3", "10", "10"]
 }
+
+test "each hint names one floor's darkest word, which stays until the floor spells it" {
+  tab = open_tab("/")
+  tab.click("Hint")
+  expect tab.texts(css(".floor:nth-child(1) .hint")) == ["try LET"] and tab.count(css(".hint")) == 1
+  tab.reload()
+  for _ in 0..2 { tab.click("Hint") }
+  expect tab.texts(css(".hint")) == ["try LET", "try THEM", "try PASS"] and tab.is_disabled("Hint")
+  expect tab.count(css(".window.lit")) == 21
+  for number in [2, 4] { tab.click("Switch {number}") }
+  expect tab.count(css(".hint")) == 0
+}

@@ -1,5 +1,6 @@
 // The screen on which a tower is played.
 import icons { Icon }
+import widgets/shortcuts { Command }
 import ./facade { Facade }
 import ./progress { Move }
 import ./report { Report, Score }
@@ -8,15 +9,42 @@ import ./season { Night }
 import ./setting { Circuit, all_on }
 import ./switchboard { Switchboard }
 
+// The keyboard's top row has just enough keys for twelve switches.
+const switch_keys = ["1", "2", "3", "4", "5", "6", "7", "8", "9", "0", "-", "="]
+
+fn commands_for(switch_count: Int) -> List<Command<Move>> {
+  var commands: List<Command<Move>> = [
+    Command { id: :take_hint, label: "Hint", keys: "h" },
+    Command { id: :switch_all_on, label: "All lights on", keys: "r" },
+  ]
+
+  for circuit in 0..switch_count {
+    keys = switch_keys[circuit]
+    commands.push(Command { id: :throw(circuit), label: "Switch {circuit + 1}", keys })
+  }
+
+  commands
+}
+
 // The children say where to go next, and are shown once the tower has been solved.
 pub view Play(night: Night, eyebrow: Str, children: view()) {
   live game = progress.game_of(night.puzzle)
+  live commands = commands_for(night.puzzle.tower.switch_count)
+  var listener = shortcuts.Listener()
   var traced: Circuit? = none
 
   fn make(move: Move) { progress.make(move, night.puzzle) }
 
+  // A key that's held down repeats, which would make its lights flicker.
+  fn press(key: KeyEvent) {
+    if key.repeat { return }
+    move = @listener.press(key, @commands) else return
+    if move is :throw(circuit) { @traced = circuit }
+    make(move)
+  }
+
   <title>"{night.name} · Lights Out for Migration"</title>
-  <main class="play">
+  <main class="play" on.keydown={press(event)}>
     <header class="brief">
       <p class="eyebrow">{eyebrow}</p>
       <h1>{night.name}</h1>

@@ -107,3 +107,28 @@ test "each hint names one floor's darkest word, which stays until the floor spel
   for number in [2, 4] { tab.click("Switch {number}") }
   expect tab.count(css(".hint")) == 0
 }
+
+test "the top row of keys throws the switches, and H and R work the buttons" {
+  tab = open_tab("/night/12")
+  for key in ["1", "9", "0", "-", "=", "h"] { tab.press(key) }
+  expect tab.texts(css("[aria-checked=false]")) == ["1", "9", "10", "11", "12"]
+  expect tab.texts(css(".hint")) == ["try SEE"] and tab.texts(css(".breaker.traced")) == ["12"]
+  tab.press("r")
+  expect tab.count(css(".window.lit")) == 63
+}
+
+test "a key does nothing for a switch that isn't there, or when it's the browser's shortcut" {
+  tab = open_tab("/")
+  tab.press(each("5", "=", "ctrl+1", "alt+2"))
+  expect tab.count(css(".window.lit")) == 21 and tab.count(css(".cable")) == 0
+}
+
+test "the keys work after following a link" {
+  tab = open_tab("/season")
+  tab.click(css("a.name"))
+  tab.press("2")
+  tab.click("Next tower")
+  tab.press("5")
+  expect tab.texts(css("h1")) == ["Athena House"]
+    and tab.texts(css("[aria-checked=false]")) == ["5"]
+}

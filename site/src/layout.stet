@@ -1,10 +1,22 @@
 // What every screen has round it.
+import icons { Icon }
 import router
 import ./birds { Emblem }
+import ./help { Help }
 import ./scenery { Sky }
 
 pub view Layout(children: view()) {
   live section = router.segments().first() else ""
+  var shows_help = false
+
+  // The focus would go back to the help button, where the game can't hear its keys.
+  action close_help() {
+    skip if running
+
+    @shows_help = false
+    await next_draw()
+    Window.focus("game")
+  }
 
   <div class="page dark">
     <Sky/>
@@ -16,9 +28,13 @@ pub view Layout(children: view()) {
         <a href="/season" aria-current={if @section == "season" { "page" }}>
           "Season"
         </a>
+        <button class="ghost icon" aria-label="How to play" on.click={@shows_help = true}>
+          <Icon name={icons.circle_help}/>
+        </button>
       </nav>
     </header>
     children()
+    if @shows_help { <Help on.close={close_help()}/> }
   </div>
 }
 

@@ -2,6 +2,7 @@
 .play {
   --headroom: calc(100svh - 25rem);
   display: grid;
+  outline: none;
   grid-template: "brief" auto "scene" 1fr "controls" auto / minmax(0, 1fr);
 }
 

@@ -44,7 +44,7 @@ pub view Play(night: Night, eyebrow: Str, children: view()) {
   }
 
   <title>"{night.name} · Lights Out for Migration"</title>
-  <main class="play" on.keydown={press(event)}>
+  <main id="game" class="play" tabindex="-1" on.keydown={press(event)}>
     <header class="brief">
       <p class="eyebrow">{eyebrow}</p>
       <h1>{night.name}</h1>

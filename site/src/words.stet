@@ -8,3 +8,5 @@ pub const all: List<Text> = source.words().list().map(word => Text(word))
 const listed = Set.of(all)
 
 pub fn is_listed(word: Str) -> Bool { listed.has(word) }
+
+pub fn starting_with(start: Str) -> List<Text> { all.filter(word => word.starts_with(start)) }

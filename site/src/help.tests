@@ -1,0 +1,34 @@
+import test_tabs { css, open_tab }
+
+with test_tabs
+
+const field = "input[type=search]"
+
+test "the help opens and closes, and its keys don't throw switches" {
+  tab = open_tab("/")
+  tab.click("How to play")
+  tab.press("1")
+  tab.press_in(css(field), "2")
+  tab.click("Got it")
+  expect tab.count(css("dialog")) == 0 and tab.count(css(".window.lit")) == 21
+  tab.press("2")
+  expect tab.is_visible("30 of 100 birds got through")
+}
+
+test "words can be looked up by how they start" {
+  tab = open_tab("/")
+  tab.click("How to play")
+  tab.type(css(field), " Owl ")
+  expect tab.texts(css(".found")) == ["OWL, OWLET, OWLETS, OWLS"]
+  tab.type(css(field), "owx")
+  expect tab.texts(css(".found")) == ["No word in the list starts with OWX."]
+  tab.type(css(field), "z")
+  expect tab.texts(css(".found"))[0].ends_with(" and 34 more")
+}
+
+test "away from a tower, closing the help returns the focus to its button" {
+  tab = open_tab("/season")
+  tab.click("How to play")
+  tab.press("escape")
+  expect tab.count(css("dialog")) == 0 and tab.is_focused("How to play")
+}

@@ -2,5 +2,6 @@
 import calls { CallError }
 import ./city
 import ./layout { Layout, NotFound }
+import ./tonight
 
 view Elsewhere(error: CallError) at else in Layout { <NotFound/> }

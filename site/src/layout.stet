@@ -15,7 +15,7 @@ pub view Layout(children: view()) {
 
     @shows_help = false
     await next_draw()
-    Window.focus("game")
+    Window.focus_match("#game", 0)
   }
 
   <div class="page dark">
@@ -27,6 +27,9 @@ pub view Layout(children: view()) {
       <nav>
         <a href="/season" aria-current={if @section == "season" { "page" }}>
           "Season"
+        </a>
+        <a href="/tonight" aria-current={if @section == "date" { "page" }}>
+          "Tonight"
         </a>
         <button class="ghost icon" aria-label="How to play" on.click={@shows_help = true}>
           <Icon name={icons.circle_help}/>

@@ -1,0 +1,44 @@
+import test_tabs { css, open_blank_tab, open_tab, wait }
+import ./setting { is_on }
+
+with test_tabs
+
+test "tonight's tower goes by the player's own date" {
+  tab = open_blank_tab()
+  (zone, hours) = each(("Pacific/Kiritimati", 14), ("Pacific/Pago_Pago", -11))
+  tab.set_time_zone(zone)
+  tab.visit("/season")
+  tab.click("Tonight")
+  expect tab.address().ends_with("/date/{time.date(Clock.now() + 1h * hours)}")
+  tab.press("3")
+  expect tab.texts(css("[aria-checked=false]")) == ["3"]
+}
+
+test "the tower stays when midnight passes, until Tonight is chosen again" {
+  tab = open_tab("/tonight")
+  tab.click("Switch 1")
+  readings = tab.texts(css(".reading"))
+  wait(24h)
+  tab.reload()
+  expect tab.texts(css(".reading")) == readings
+  tab.click("Tonight")
+  expect tab.texts(css(".reading")) != readings and tab.count(css(".window.lit")) == 48
+}
+
+test "solving a date's tower leads to the night before" {
+  tab = open_tab("/date/2027-03-01")
+  expect tab.is_visible("The night of March 1, 2027")
+  night = time.Date.of(2027, 3, 1).map(day => nightly.night_of(day)) else panic("that's no date")
+  darkest = night?.puzzle.darkest else panic("it has no tower")
+  for circuit in 0..10 {
+    if not is_on(darkest, circuit) { tab.click("Switch {circuit + 1}") }
+  }
+
+  expect tab.is_visible("All 100 birds got through")
+  tab.click("Play the night before")
+  expect tab.is_visible("The night of February 28, 2027") and tab.count(css(".window.lit")) == 48
+}
+
+test "a date that doesn't exist has no tower" {
+  expect open_tab("/date/2027-02-30").is_visible("There’s no tower at this address")
+}

@@ -1,0 +1,44 @@
+// Turns what someone types into a tower that hides it.
+import ./maker
+import ./puzzle { Puzzle }
+import ./setting { max_switches }
+import ./tower { max_floors, max_width }
+import ./words
+
+pub type Problem = too_short | too_long | unlisted(List<Text>) | no_wiring
+
+pub table explain(problem: Problem) -> Text {
+  :too_short         => "Write at least two words. Each one gets a floor."
+  :too_long          => "A tower has at most {max_floors} floors, so leave some words out."
+  :unlisted(missing) => "Not in the word list: {missing.join(", ")}. It has no names, and no words of over eight letters."
+  :no_wiring         => "No wiring turned up for those words. Try again, or add a word."
+}
+
+const punctuation = ascii_set(`.,!?;:"()-`)
+
+// The words, in capitals and without their punctuation.
+pub fn words_in(text: Str) -> List<Text> {
+  spaced = text.bytes.map(byte => if punctuation.has(byte) { u8(' ') } else { byte })
+  spaced.utf8_lossy().upper_ascii().words().list().map(word => Text(word))
+}
+
+// A longer message gets more switches, and a longer word gets wider floors.
+pub fn hide(text: Str, seed: Int) -> Puzzle {
+  claim if succeeds { result.tower.readings(result.darkest) == words_in(text) }
+
+  message = words_in(text)
+  if message.size < 2 { fail Problem.too_short }
+  if message.size > max_floors { fail Problem.too_long }
+  missing = message.filter(word => not words.is_listed(word))
+  if not missing.is_empty() { fail Problem.unlisted(missing) }
+
+  longest = message.map(word => word.size).max() else 0
+  width = (longest + 3).clamp(7, max_width)
+
+  // A lopsided message, such as A MIDNIGHT, can't spread many circuits over more than one floor.
+  for switch_count in reverse 2..=min(2 * message.size, max_switches) {
+    if maker.wire(message, width, switch_count, seed) is some(made) { return made }
+  }
+
+  fail Problem.no_wiring
+}

@@ -1,0 +1,32 @@
+expect words_in("  Happy bird-day, friend!") == ["HAPPY", "BIRD", "DAY", "FRIEND"]
+
+test "a message that can't be a tower is refused, with the reason" {
+  expect hide(each("", " ?! ", "owl"), 0) fails Problem.too_short
+  expect hide("a b c d e f g h", 0) fails Problem.too_long
+  expect hide("Zoë can't see Paris", 0) fails Problem.unlisted(["ZOë", "CAN'T", "PARIS"])
+}
+
+test "the shortest, longest and most repetitive messages can all be hidden" {
+  text = each(
+    "a a",
+    "I a I a I a I",
+    "I love you",
+    "cats dogs owls",
+    "midnight birthday",
+    "a midnight",
+    "midnight ".repeat(7),
+  )
+
+  made = hide(text, each(0..3))
+  expect made.tower.readings(made.darkest) == words_in(text)
+}
+
+test "any few listed words can be hidden" (picks: [u16; 7], count: u8, seed: u16) {
+  set_time_limit(120s)
+  message = picks[..2 + count % 6].map(pick => words.all[pick % words.all.size])
+  made = hide(message.join(" "), seed)
+  expect made.tower.readings(made.darkest) == message
+}
+
+expect hide("happy bird day", 0).tower.switch_count == 6
+expect hide("see you all back here in spring", 0).tower.switch_count == 12

@@ -2,11 +2,12 @@
 import icons { Icon }
 import widgets/shortcuts { Command }
 import ./facade { Facade }
+import ./game { Game }
 import ./progress { Move }
 import ./report { Report, Score }
-import ./scenery { Skyline }
 import ./season { Night }
 import ./setting { Circuit, all_on }
+import ./stage { Stage }
 import ./switchboard { Switchboard }
 
 // The keyboard's top row has just enough keys for twelve switches.
@@ -44,40 +45,41 @@ pub view Play(night: Night, eyebrow: Str, children: view()) {
   }
 
   <title>"{night.name} · Lights Out for Migration"</title>
-  <main id="game" class="play" tabindex="-1" on.keydown={press(event)}>
-    <header class="brief">
+  <Stage id="game" tabindex="-1" on.keydown={press(event)}>
+    view heading() {
       <p class="eyebrow">{eyebrow}</p>
       <h1>{night.name}</h1>
       <p>"Switch lights off until every floor spells a word."</p>
-      <p class="clue"><b>"Clue to the darkest answer: "</b>{night.clue}</p>
-    </header>
-    <div class="scene">
-      <Skyline/>
+      if not night.clue.is_blank() {
+        <p class="clue"><b>"Clue to the darkest answer: "</b>{night.clue}</p>
+      }
+    }
+    view tower() {
       <Facade game={@game} traced={edit @traced} on.throw={make(:throw(value))}/>
-    </div>
-    <div class="controls panel">
+    }
+    view controls() {
       <Switchboard game={@game} traced={edit @traced} on.throw={make(:throw(value))}/>
-      <div class="tools">
-        <button
-          class="ghost small"
-          disabled={@game.setting == all_on}
-          on.click={make(:switch_all_on)}
-        >
-          <Icon name={icons.rotate_ccw}/>
-          "All lights on"
-        </button>
-        <button
-          class="ghost small"
-          disabled={@game.next_hint() is none}
-          on.click={make(:take_hint)}
-        >
-          <Icon name={icons.flashlight}/>
-          "Hint"
-        </button>
-      </div>
+      <Tools game={@game} on.move={make(value)}/>
       <Score game={@game}/>
       <Report game={@game} afterword={night.afterword}/>
       if @game.best is not none { children() }
-    </div>
-  </main>
+    }
+  </Stage>
+}
+
+view Tools(game: Game, on.move: Move) {
+  <div class="tools">
+    <button
+      class="ghost small"
+      disabled={game.setting == all_on}
+      on.click={on.move(:switch_all_on)}
+    >
+      <Icon name={icons.rotate_ccw}/>
+      "All lights on"
+    </button>
+    <button class="ghost small" disabled={game.next_hint() is none} on.click={on.move(:take_hint)}>
+      <Icon name={icons.flashlight}/>
+      "Hint"
+    </button>
+  </div>
 }

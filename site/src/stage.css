@@ -1,0 +1,42 @@
+/* On a phone the brief, the scene and the controls are stacked. */
+.stage {
+  --headroom: calc(100svh - 25rem);
+  display: grid;
+  outline: none;
+  grid-template: "brief" auto "scene" 1fr "controls" auto / minmax(0, 1fr);
+}
+
+.brief { grid-area: brief; z-index: 1; display: grid; gap: 0.2rem; padding: 0.25rem 1rem }
+
+/* Without the blur, the stars behind the text would look like punctuation. */
+.brief { backdrop-filter: blur(5px) }
+.brief :global(h1) { font-size: clamp(1.5rem, 3vw, 2.2rem); line-height: 1.1 }
+
+.scene {
+  grid-area: scene;
+  container-type: inline-size;
+  position: relative;
+  display: grid;
+  place-items: end center;
+  padding-top: 1rem;
+}
+
+.controls { grid-area: controls; z-index: 1; display: grid; gap: 0.75rem }
+
+@media (width < 56rem) {
+  .brief { font-size: 0.875rem }
+  .controls { border-width: 1px 0 0; border-radius: 0; background: var(--street) }
+}
+
+@media (width >= 56rem) {
+  .stage {
+    --headroom: calc(100dvh - 8rem);
+    grid-template: "scene ." clamp(0rem, 50dvh - 22rem, 12rem) "scene brief" auto "scene controls" auto "scene ." minmax(1rem, 1fr) / minmax(0, 1fr) 23rem;
+    column-gap: 1rem;
+    width: min(100%, 82rem);
+    margin-inline: auto;
+    padding-inline: 1.5rem 2rem;
+  }
+
+  .brief { gap: 0.35rem; padding: 0 0.25rem 1rem }
+}

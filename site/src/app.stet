@@ -3,5 +3,6 @@ import calls { CallError }
 import ./city
 import ./layout { Layout, NotFound }
 import ./tonight
+import ./workshop
 
 view Elsewhere(error: CallError) at else in Layout { <NotFound/> }

@@ -31,6 +31,9 @@ pub view Layout(children: view()) {
         <a href="/tonight" aria-current={if @section == "date" { "page" }}>
           "Tonight"
         </a>
+        <a href="/make" aria-current={if @section == "make" { "page" }}>
+          "Make"<span class="wide-only">" a tower"</span>
+        </a>
         <button class="ghost icon" aria-label="How to play" on.click={@shows_help = true}>
           <Icon name={icons.circle_help}/>
         </button>

@@ -1,0 +1,77 @@
+import test_tabs { css, open_tab, role }
+import ./helpers { small_plan }
+
+with test_tabs
+
+const message_field = "Message, of two to seven words"
+const clue_field = "Clue, if you’d like to give one"
+
+test "a friend who opens the copied link can find the message" {
+  maker = open_tab("/make")
+  maker.type(message_field, "Come home soon!")
+  maker.click("Wire the tower")
+  expect maker.texts(css(".reading")) == ["COME", "HOME", "SOON"]
+  maker.type(clue_field, "Q&A: who’s 100% <missed>? #1")
+  maker.click("Copy the link")
+  expect maker.is_visible("Copied") and maker.copied() == maker.value("Link to send")
+  link = maker.value("Link to send")
+  expect link.starts_with("http") and not link.contains("HOME")
+
+  friend = open_tab("/tower" + (link.cut_text("/tower").1 else ""), browser: "friend")
+  expect friend.count(css(".window:not(.lit)")) == 0
+  expect friend.texts(css(".clue")) == ["Clue to the darkest answer: Q&A: who’s 100% <missed>? #1"]
+  for number in Set.of(maker.texts(css(".window:not(.lit) .tag"))) {
+    friend.click("Switch {number}")
+  }
+
+  expect friend.is_visible("All 100 birds got through") and friend.is_visible("“COME HOME SOON”")
+}
+
+test "there's no link while the tower and the field disagree" {
+  tab = open_tab("/make")
+  expect tab.is_visible("Copy the link")
+  tab.type(message_field, "hello Zork")
+  expect not tab.is_visible("Copy the link")
+  tab.press_in(message_field, "enter")
+  expect tab.has_text(role(:alert), "Not in the word list: ZORK.")
+  expect not tab.is_visible("Copy the link")
+  tab.type(message_field, "hello there")
+  expect tab.count(role(:alert)) == 0
+  tab.press_in(message_field, "enter")
+  expect tab.is_visible("Copy the link") and tab.texts(css(".reading")) == ["HELLO", "THERE"]
+}
+
+test "Copied is withdrawn when the link changes" {
+  tab = open_tab("/make")
+  tab.click("Copy the link")
+  before = tab.value("Link to send")
+  if each(true, false) { tab.click("Wire it differently") } else { tab.type(clue_field, "Cake") }
+  expect tab.value("Link to send") != before and tab.is_visible("Copy the link")
+}
+
+test "the message is still there after trying its tower" {
+  tab = open_tab("/make")
+  tab.type(message_field, "good night")
+  tab.click("Wire the tower")
+  link = tab.value("Link to send")
+  tab.click("Try it yourself")
+  expect tab.is_visible("A tower for you") and tab.count(css(".clue")) == 0
+  tab.back()
+  expect tab.value(message_field) == "good night" and tab.value("Link to send") == link
+}
+
+test "every answer to a tower is accepted, though a link plans none of them" {
+  tab = open_tab("/tower?plan={small_plan}")
+  var results = List<Text>()
+  for number in [4, 2, 3, 2] {
+    tab.click("Switch {number}")
+    results.append(tab.texts(css(".report h2")))
+  }
+
+  expect results == ["33 of", "66 of", "All", "66 of"].map(it => "{it} 100 birds got through")
+}
+
+test "a link that's damaged, or whose tower has no answer, says so" {
+  tab = open_tab("/tower" + each("", "?plan=", "?plan=P1L2A1X4N1T3-Q4B1", "?plan=Q1X2-Z1J2"))
+  expect tab.is_visible("There’s no tower at this address")
+}

@@ -1,4 +1,5 @@
-<svg xmlns="http://www.w3.org/2000/svg" viewBox="-16 -16 32 32">
-  <rect x="-16" y="-16" width="32" height="32" rx="7" fill="#111a45"/>
-  <path fill="#ffd479" transform="rotate(-35) scale(1.1)" d="M9 0L4-1.6Q3-7-5-12Q-1-5-2-1.6L-10-3L-6.5 0L-10 3L-2 1.6Q-1 5-5 12Q3 7 4 1.6Z"/>
+<svg xmlns="http://www.w3.org/2000/svg" viewBox="-17 -21 34 34" fill="#ffd479">
+  <rect x="-17" y="-21" width="34" height="34" rx="7" fill="#111a45"/>
+  <path d="M13-2L10-3Q8-5.5 5-3Q1-2-5 0L-14 0L-10 2L-13 5L-5 3Q4 6 9-1Z"/>
+  <path d="M4 0Q7-8 1-11Q-4-14-11-15Q-7-11-7-9Q-4-7-4 0Z"/>
 </svg>

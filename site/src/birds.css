@@ -3,64 +3,60 @@
   position: absolute;
   top: calc(var(--cell) * var(--columns) * 0.2);
   left: 50%;
-  z-index: 3;
+  z-index: -1;
   width: 1px;
   height: 1px;
   overflow: visible;
   pointer-events: none;
+  animation: arrive 0.8s;
 }
 
-.bird { animation: flap calc(0.26s + var(--beat) * 0.14s) calc(var(--beat) * -1s) infinite alternate }
+@keyframes arrive { from { opacity: 0 } }
 
-@keyframes flap { to { scale: 1 0.3 } }
+.wing { animation: flap calc(0.26s + var(--beat) * 0.14s) calc(var(--beat) * -1s) ease-in infinite alternate }
+
+@keyframes flap { to { transform: scaleY(-0.7) } }
 
 .passing {
   fill: var(--moonlight);
-  stroke: var(--night);
-  stroke-width: 1.2;
-  paint-order: stroke;
-  translate: calc(var(--x) * 1px) calc(var(--y) * 1px);
   animation: pass 11s linear both;
 }
 
 @keyframes pass {
-  from { transform: translate(-32vw, 70px); opacity: 0 }
-  4%, 97% { opacity: 1 }
-  to { transform: translate(calc(70vw + 1050px), -130px); opacity: 0 }
+  from { transform: translate(-30vw, 50px) }
+  to { transform: translate(calc(75vw + 1050px), -110px) }
 }
-
-@property --turn { syntax: "<angle>"; inherits: false; initial-value: 0deg }
 
 .circling {
-  --angle: calc(var(--turn) + var(--phase) * 1turn);
   --radius: calc(var(--cell) * var(--columns) * (0.25 + var(--reach) * 0.5));
+  --lift: calc(var(--cell) * (-0.5 - var(--height) * 1.3));
+  --lap: calc(6s + var(--reach) * 5s);
   fill: #ffb45e;
-  opacity: calc(0.65 + sin(var(--angle)) * 0.3);
-  transform:
-    translate(
-      calc(cos(var(--angle)) * var(--radius)),
-      calc(sin(var(--angle)) * var(--radius) * 0.14 - var(--cell) * (0.5 + var(--height) * 1.3))
-    )
-    rotate(atan2(cos(var(--angle)) * 0.3, sin(var(--angle)) * -1))
-    scale(calc(0.6 + sin(var(--angle)) * 0.15));
-  animation: circle calc(6s + var(--reach) * 5s) linear infinite, arrive 1.5s;
+  animation: circle var(--lap) calc(var(--lap) * var(--phase) * -1) infinite;
 }
 
-@keyframes circle { to { --turn: 1turn } }
-@keyframes arrive { from { fill-opacity: 0 } }
+/* The circle is seen almost edge on, so a bird is smaller and fainter on the far side. */
+@keyframes circle {
+  0% { transform: translate(var(--radius), var(--lift)) scale(0.3, 0.6) }
+  25% { transform: translate(0, calc(var(--lift) + 24px)) scale(-0.8, 0.8) }
+  50% { transform: translate(calc(var(--radius) * -1), var(--lift)) scale(0.3, 0.6); opacity: 1 }
+  75% { transform: translate(0, calc(var(--lift) - 24px)) scale(0.5); opacity: 0.5 }
+  100% { transform: translate(var(--radius), var(--lift)) scale(0.3, 0.6) }
+  0%, 50% { animation-timing-function: ease-in }
+  25%, 75% { animation-timing-function: ease-out }
+}
 
 .waiting {
   fill: var(--mist);
-  translate: calc(var(--cell) * var(--columns) * -0.3) calc(var(--cell) * -1.3);
-  scale: 0.55;
-  animation: hover 3s ease-in-out infinite alternate, arrive 1.5s;
+  transform:
+    translate(calc(var(--cell) * var(--columns) * -0.25), calc(var(--cell) * -1.2))
+    scale(0.65);
 }
-
-@keyframes hover { to { transform: translate(-24px, 10px) } }
 
 .emblem { width: 1.3em; height: 1.3em; fill: var(--lamp) }
 
 @media (prefers-reduced-motion: reduce) {
-  .bird, .circling, .waiting { animation: none }
-  .passing { animation: none; transform: translate(calc(var(--cell) * 9), -60px) }
+  .flock, .wing { animation: none }
+  .circling { animation-play-state: paused }
+  .passing { animation: none; transform: translate(35vw, calc(var(--cell) * -1.5)) scale(0.5) }
 }

@@ -2,23 +2,26 @@
 import random
 import ./flock
 
-// A bird seen from below, heading right.
-const outline = "M9 0L4-1.6Q3-7-5-12Q-1-5-2-1.6L-10-3L-6.5 0L-10 3L-2 1.6Q-1 5-5 12Q3 7 4 1.6Z"
+// A bird seen from the side, heading right. The wing is separate so that it can flap.
+const body = "M13-2L10-3Q8-5.5 5-3Q1-2-5 0L-14 0L-10 2L-13 5L-5 3Q4 6 9-1Z"
+const wing = "M4 0Q7-8 1-11Q-4-14-11-15Q-7-11-7-9Q-4-7-4 0Z"
 
 const skein_size = 13
 
 // How far below the roof each skein flies, in pixels.
-const altitudes = [10, 170, -70, 90, 260, -30, 200, 60]
+const altitudes = [-70, 70, -110, -10, 150, -90, 40, -50]
 
 // Those that get through cross the sky, and the rest are caught by the lights and circle the roof.
 pub view Flight(through: Int) {
   <svg class="flock" aria-hidden="true">
-    for i in 0..through {
-      skein = i / skein_size
-      <g class="passing" style.--x={-115 * skein} style.--y={altitudes[skein]}>
-        <Follower place={i % skein_size} seed={i}/>
-      </g>
-    }
+    <g class="passing">
+      for i in 0..through {
+        skein = i / skein_size
+        <g transform="translate({-115 * skein} {altitudes[skein]})">
+          <Follower place={i % skein_size} seed={i}/>
+        </g>
+      }
+    </g>
     for i in through..flock.size {
       <g
         class="circling"
@@ -52,7 +55,10 @@ view Follower(place: Int, seed: Int) {
 }
 
 view Bird(seed: Int) {
-  <path class="bird" d={outline} style.--beat={scatter(seed, 4)}/>
+  <g class="bird">
+    <path d={body}/>
+    <path class="wing" d={wing} style.--beat={scatter(seed, 4)}/>
+  </g>
 }
 
 // A number from 0 to 1 that looks random, but stays the same each time that a bird is drawn.
@@ -62,7 +68,8 @@ fn scatter(seed: Int, purpose: Int) -> F64 {
 }
 
 pub view Emblem() {
-  <svg class="emblem" viewBox="-13 -13 26 26" aria-hidden="true">
-    <path d={outline} transform="rotate(-35)"/>
+  <svg class="emblem" viewBox="-14 -18 28 28" aria-hidden="true">
+    <path d={body}/>
+    <path d={wing}/>
   </svg>
 }

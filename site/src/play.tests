@@ -68,7 +68,7 @@ test "the flock waits until every floor spells a word" {
   for number in [1, 2, 4] { tab.click("Switch {number}") }
   expect tab.is_visible("The flock is waiting") and tab.is_visible("1 of 3 floors spells a word.")
   expect tab.texts(css(".score dd")) == ["16", "—", "10"]
-  expect tab.count(css(".waiting")) == 1 and tab.count(css(".passing")) == 0
+  expect tab.count(css(".waiting")) == 1 and tab.count(css(".passing .bird")) == 0
 }
 
 test "a bright answer lets some birds through, and the darkest lets them all" {
@@ -79,21 +79,21 @@ test "a bright answer lets some birds through, and the darkest lets them all" {
     "30 of 100 birds got through",
     "The rest are circling your lights. The darkest answer has 7 more windows off.",
   ]
-  expect tab.count(css(".passing")) == 30 and tab.count(css(".circling")) == 70
+  expect tab.count(css(".passing .bird")) == 30 and tab.count(css(".circling")) == 70
 
   tab.click("Switch 4")
   expect tab.texts(css(".score dd")) == ["10", "10", "10"]
   expect tab.is_visible("All 100 birds got through") and tab.is_visible("“LET THEM PASS”")
   expect tab.is_visible("We tried all 16 settings, and found 2 answers. None is darker than yours.")
-  expect tab.count(css(".passing")) == 100 and tab.count(css(".circling")) == 0
+  expect tab.count(css(".passing .bird")) == 100 and tab.count(css(".circling")) == 0
 }
 
 test "spoiling an answer calls off the flight, but keeps the best score" {
   tab = open_tab("/")
   for number in [2, 4, 1] { tab.click("Switch {number}") }
-  expect tab.count(css(".passing")) == 0 and tab.texts(css(".score dd")) == ["16", "10", "10"]
+  expect tab.count(css(".passing .bird")) == 0 and tab.texts(css(".score dd")) == ["16", "10", "10"]
   for number in [1, 4] { tab.click("Switch {number}") }
-  expect tab.count(css(".passing")) == 30 and tab.texts(css(".score dd")) == ["3", "10", "10"]
+  expect tab.count(css(".passing .bird")) == 30 and tab.texts(css(".score dd")) == ["3", "10", "10"]
 }
 
 test "each hint names one floor's darkest word, which stays until the floor spells it" {

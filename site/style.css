@@ -7,6 +7,7 @@
   --radius: 10px;
   --font-heading: "Iowan Old Style", "Palatino Linotype", Palatino, Georgia, "Liberation Serif", serif;
   --font-letters: "Avenir Next", Futura, "Segoe UI", "Liberation Sans", sans-serif;
+  --bar-height: 3.1rem;
   --night: #070b22;
   --street: #05071a;
   --stone: #1b2247;
@@ -15,6 +16,17 @@
   --mint: #86f0c3;
   --moonlight: #e9edff;
   --mist: #aab3dc;
+}
+
+/* Stet's look has gray fields and dialogs. These are the night's own blues. */
+.page {
+  --background: #0d1333;
+  --card: #111842;
+  --popover: #111842;
+  --secondary: #252d5e;
+  --muted: #252d5e;
+  --accent: #2d3670;
+  --muted-foreground: var(--mist);
 }
 
 body { background: var(--night) }
@@ -31,7 +43,7 @@ body { background: var(--night) }
 }
 
 h1, h2, p { margin: 0 }
-h1, h2 { font-weight: 500; letter-spacing: 0 }
+h1, h2 { font-family: var(--font-heading); font-weight: 500; letter-spacing: 0 }
 
 .eyebrow {
   color: var(--lamp);

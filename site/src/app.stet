@@ -5,4 +5,4 @@ import ./layout { Layout, NotFound }
 import ./tonight
 import ./workshop
 
-view Elsewhere(error: CallError) at else in Layout { <NotFound/> }
+view Elsewhere(_: CallError) at else in Layout { <NotFound/> }

@@ -13,7 +13,7 @@ ol {
 
 li { margin: 0 }
 
-a {
+li a {
   display: grid;
   align-content: start;
   height: 100%;
@@ -25,14 +25,14 @@ a {
   color: inherit;
 }
 
-a:hover { background: #ffffff10 }
-a > :not(svg) { padding-inline: 0.4rem }
+li a:hover { background: #ffffff10 }
+li a > :not(svg) { padding-inline: 0.4rem }
 b { font-weight: 600 }
 .result { color: var(--mist) }
 .solved .result { color: var(--mint) }
 q { font-size: 0.7rem; letter-spacing: 0.05em; color: var(--lamp) }
 
-svg {
+li svg {
   width: 100%;
   height: clamp(7.5rem, 13vw, 10.5rem);
   margin-bottom: 0.5rem;

@@ -6,6 +6,7 @@
     max(2.2rem, var(--headroom) / (var(--floors) * 1.25 + var(--columns) * 0.22 + 1.4)),
     max(3.3rem, 7dvh)
   );
+  --storey: max(var(--cell) * 1.25, var(--cell) + 0.7rem);
   position: relative;
   isolation: isolate;
   display: grid;
@@ -61,7 +62,7 @@
   grid-template: 1fr / 1fr;
   place-items: stretch;
   width: var(--cell);
-  height: calc(var(--cell) * 1.25);
+  height: var(--storey);
   padding: calc(var(--cell) * 0.13) calc(var(--cell) * 0.08) calc(var(--cell) * 0.17);
   background: none;
   cursor: pointer;
@@ -114,7 +115,7 @@
   position: absolute;
   inset: calc(var(--cell) * 0.2);
   width: calc(var(--cell) * var(--columns));
-  height: calc(var(--cell) * var(--floors) * 1.25);
+  height: calc(var(--storey) * var(--floors));
   overflow: visible;
   pointer-events: none;
   filter: drop-shadow(0 0 3px var(--wire));
@@ -135,11 +136,11 @@
   flex-wrap: wrap;
   align-content: center;
   align-items: center;
-  gap: 0 0.25em;
+  gap: 0 0.15em;
   width: var(--sign-width);
-  padding-left: 0.8em;
-  font: 600 calc(var(--sign-width) * 0.112) / 1.35 var(--font-letters);
-  letter-spacing: 0.06em;
+  padding-left: calc(var(--sign-width) * 0.07);
+  font: 600 max(0.7rem, var(--sign-width) * 0.112) / 1.35 var(--font-letters);
+  letter-spacing: calc(var(--sign-width) * 0.012 - 1px);
   color: var(--mist);
   text-shadow: 0 1px 4px var(--night);
 }

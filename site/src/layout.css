@@ -4,7 +4,8 @@
   flex-wrap: wrap;
   align-items: center;
   justify-content: space-between;
-  padding: 0.5rem clamp(0.6rem, 2vw, 1.5rem);
+  min-height: var(--bar-height);
+  padding: 0 clamp(0.6rem, 2vw, 1.5rem);
 }
 
 .name {

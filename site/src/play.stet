@@ -4,7 +4,7 @@ import widgets/shortcuts { Command }
 import ./facade { Facade }
 import ./game { Game }
 import ./progress { Move }
-import ./report { Report, Score }
+import ./report { Banner, Report, Score }
 import ./season { Night }
 import ./setting { Circuit, all_on }
 import ./stage { Stage }
@@ -56,6 +56,7 @@ pub view Play(night: Night, eyebrow: Str, children: view()) {
     }
     view tower() {
       <Facade game={@game} traced={edit @traced} on.throw={make(:throw(value))}/>
+      <Banner game={@game}/>
     }
     view controls() {
       <Switchboard game={@game} traced={edit @traced} on.throw={make(:throw(value))}/>

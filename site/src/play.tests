@@ -132,3 +132,11 @@ test "the keys work after following a link" {
   expect tab.texts(css("h1")) == ["Athena House"]
     and tab.texts(css("[aria-checked=false]")) == ["5"]
 }
+
+test "a key that's held down throws its switch once" {
+  tab = open_tab("/")
+  tab.key_down("2")
+  tab.key_repeat("2")
+  tab.key_up("2")
+  expect tab.texts(css("[aria-checked=false]")) == ["2"]
+}

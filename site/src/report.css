@@ -1,6 +1,6 @@
 .score {
   display: grid;
-  grid-template-columns: 1fr 1fr 1.4fr;
+  grid-template-columns: 1.2fr 1fr 1.3fr;
   margin: 0;
   padding-block: 0.5rem;
   border-block: 1px solid #ffffff1a;
@@ -17,3 +17,19 @@
 .report .solved { color: var(--mint) }
 .report .message { color: var(--lamp); font-weight: 600; letter-spacing: 0.05em }
 .report .checked { margin-top: 0.25rem; font-size: 0.75rem }
+
+.banner {
+  position: absolute;
+  bottom: -0.5rem;
+  z-index: 2;
+  padding: 0.25rem 0.9rem;
+  border-radius: 1rem;
+  font-size: 0.85rem;
+  font-weight: 600;
+  color: var(--night);
+  background: var(--mint);
+}
+
+@media (width >= 56rem) {
+  .banner { display: none }
+}

@@ -4,7 +4,7 @@ import ./game { Game }
 
 pub view Score(game: Game) {
   <dl class="score">
-    <div><dt>"Dark now"</dt><dd>"{game.darkness()}"</dd></div>
+    <div><dt>"Windows dark"</dt><dd>"{game.darkness()}"</dd></div>
     <div>
       <dt>"Your best"</dt>
       <dd>
@@ -13,6 +13,21 @@ pub view Score(game: Game) {
     </div>
     <div><dt>"Darkest possible"</dt><dd>"{game.puzzle.darkest_score()}"</dd></div>
   </dl>
+}
+
+// On a phone the report is below the fold, so its headline is repeated at the foot of the tower.
+pub view Banner(game: Game) {
+  if game.birds() is some(birds) {
+    <p class="banner" aria-hidden="true">"{headline(birds)} ↓"</p>
+  }
+}
+
+fn headline(birds: Int) -> Text {
+  if birds == flock.size {
+    "All {birds} birds got through"
+  } else {
+    "{birds} of {flock.size} birds got through"
+  }
 }
 
 pub view Report(game: Game, afterword: Str) {
@@ -38,7 +53,7 @@ view Unsolved(game: Game) {
 view TooBright(game: Game, birds: Int) {
   live more = game.puzzle.darkest_score() - game.darkness()
 
-  <h2 class="solved">"{birds} of {flock.size} birds got through"</h2>
+  <h2 class="solved">{headline(birds)}</h2>
   <p>
     "The rest are circling your lights. "
     "The darkest answer has {@more.with_noun("more window", "more windows")} off."
@@ -48,7 +63,7 @@ view TooBright(game: Game, birds: Int) {
 view Darkest(game: Game, afterword: Str) {
   live tower = game.puzzle.tower
 
-  <h2 class="solved">"All {flock.size} birds got through"</h2>
+  <h2 class="solved">{headline(flock.size)}</h2>
   <p class="message">"“{@tower.readings(game.setting).join(" ")}”"</p>
   if not afterword.is_empty() { <p>{afterword}</p> }
   <p class="checked">

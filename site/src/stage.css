@@ -3,13 +3,10 @@
   --headroom: calc(100svh - 25rem);
   display: grid;
   outline: none;
-  grid-template: "brief" auto "scene" 1fr "controls" auto / minmax(0, 1fr);
+  grid-template: "brief" auto "scene" auto "controls" 1fr / minmax(0, 1fr);
 }
 
 .brief { grid-area: brief; z-index: 1; display: grid; gap: 0.2rem; padding: 0.25rem 1rem }
-
-/* Without the blur, the stars behind the text would look like punctuation. */
-.brief { backdrop-filter: blur(5px) }
 .brief :global(h1) { font-size: clamp(1.5rem, 3vw, 2.2rem); line-height: 1.1 }
 
 .scene {
@@ -18,10 +15,11 @@
   position: relative;
   display: grid;
   place-items: end center;
+  min-height: 42svh;
   padding-top: 1rem;
 }
 
-.controls { grid-area: controls; z-index: 1; display: grid; gap: 0.75rem }
+.controls { grid-area: controls; z-index: 1; display: grid; align-content: start; gap: 0.75rem }
 
 @media (width < 56rem) {
   .brief { font-size: 0.875rem }
@@ -31,12 +29,16 @@
 @media (width >= 56rem) {
   .stage {
     --headroom: calc(100dvh - 8rem);
-    grid-template: "scene ." clamp(0rem, 50dvh - 22rem, 12rem) "scene brief" auto "scene controls" auto "scene ." minmax(1rem, 1fr) / minmax(0, 1fr) 23rem;
+    grid-template: "scene ." clamp(0.75rem, 50dvh - 22rem, 12rem) "scene brief" auto "scene controls" minmax(0, 1fr) "scene ." 0.5rem / minmax(0, 1fr) 23rem;
+    height: max(100dvh - var(--bar-height), 30rem);
     column-gap: 1rem;
     width: min(100%, 82rem);
     margin-inline: auto;
     padding-inline: 1.5rem 2rem;
   }
 
-  .brief { gap: 0.35rem; padding: 0 0.25rem 1rem }
+  .brief { gap: 0.35rem; padding: 0 0.25rem 0.75rem }
+
+  /* The panel scrolls if it has to, so that a long report never moves the tower. */
+  .controls { align-self: start; max-height: 100%; overflow-y: auto }
 }

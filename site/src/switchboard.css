@@ -20,7 +20,7 @@
 
 .slot {
   display: block;
-  height: 3.1rem;
+  height: clamp(2.4rem, 5.5svh, 3.1rem);
   padding: 2px;
   border-radius: 6px;
   background: var(--street);

@@ -1,0 +1,36 @@
+import test_tabs { css, open_tab }
+import ./season
+import ./setting { is_on }
+
+with test_tabs
+
+test "the largest tower and its words fit the window, and stay still as it's solved" {
+  set_time_limit(120s)
+  (width, height) = each((340, 640), (390, 1100), (900, 560), (1280, 680))
+  tab = open_tab("/night/12")
+  tab.resize(width, height)
+  expect tab.bounding_box(css(".floors")).x >= 0.0
+  for box in tab.bounding_boxes(css(".reading")) { expect box.x + box.width <= F64(width) }
+
+  // Keys are used because a click may scroll the page.
+  before = [tab.bounding_box(css(".floors")), tab.bounding_box(css(".switchboard"))]
+  for circuit, key in ["1", "2", "3", "4", "5", "6", "7", "8", "9", "0", "-", "="] {
+    if not is_on(season.nights[11].puzzle.darkest, circuit) { tab.press(key) }
+  }
+
+  expect tab.texts(css(".report h2")) == ["All 100 birds got through"]
+  expect [tab.bounding_box(css(".floors")), tab.bounding_box(css(".switchboard"))] == before
+}
+
+test "on a phone, the result is shown by the tower as well" {
+  tab = open_tab("/")
+  tab.resize(390, 700)
+  expect tab.count(css(".banner")) == 0
+  tab.click("Switch 2")
+  expect tab.texts(css(".banner")) == ["30 of 100 birds got through ↓"]
+}
+
+test "clicking and typing at random doesn't break any screen" {
+  set_time_limit(120s)
+  open_tab(each("/", "/season", "/tonight", "/make")).run_random_steps(40)
+}

@@ -13,9 +13,10 @@ test "the largest tower and its words fit the window, and stay still as it's sol
   for box in tab.bounding_boxes(css(".reading")) { expect box.x + box.width <= F64(width) }
 
   // Keys are used because a click may scroll the page.
+  darkest = season.nights()[11].puzzle.darkest
   before = [tab.bounding_box(css(".floors")), tab.bounding_box(css(".switchboard"))]
   for circuit, key in ["1", "2", "3", "4", "5", "6", "7", "8", "9", "0", "-", "="] {
-    if not is_on(season.nights[11].puzzle.darkest, circuit) { tab.press(key) }
+    if not is_on(darkest, circuit) { tab.press(key) }
   }
 
   expect tab.texts(css(".report h2")) == ["All 100 birds got through"]

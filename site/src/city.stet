@@ -6,11 +6,12 @@ import ./game { Game }
 import ./layout { Layout, NotFound }
 import ./play { Play }
 import ./progress
-import ./season { Night, nights }
+import ./season { Night }
 import ./setting { Setting, all_on, is_on }
 import ./tower { Tower }
 
-live games = nights.map(night => progress.game_of(night.puzzle))
+live nights = season.nights()
+live games = @nights.map(night => progress.game_of(night.puzzle))
 
 // The page opens on the first tower that's unsolved. It moves to that tower's own address, so that
 // a reload doesn't take the tower away from someone who's looking for a darker answer.
@@ -26,12 +27,12 @@ view Home() at "/" in Layout {
 }
 
 view NightScreen(number: Int) at "/night/{number}" in Layout {
-  if 1 <= number <= nights.size { <SeasonNight index={number - 1}/> } else { <NotFound/> }
+  if 1 <= number <= @nights.size { <SeasonNight index={number - 1}/> } else { <NotFound/> }
 }
 
 view SeasonNight(index: Int) {
-  <Play night={nights[index]} eyebrow="Night {index + 1} of {nights.size}">
-    if index + 1 < nights.size {
+  <Play night={@nights[index]} eyebrow="Night {index + 1} of {@nights.size}">
+    if index + 1 < @nights.size {
       <a class="button primary" href="/night/{index + 2}">
         "Next tower"<Icon name={icons.arrow_right}/>
       </a>
@@ -43,7 +44,7 @@ view SeasonNight(index: Int) {
 
 view Overview() at "/season" in Layout {
   live birds = @games.sum(game => game.best_birds() else 0)
-  live most_birds = nights.size * flock.size
+  live most_birds = @nights.size * flock.size
 
   <title>"The season · Lights Out for Migration"</title>
   <main class="city">
@@ -59,7 +60,7 @@ view Overview() at "/season" in Layout {
       </p>
     </header>
     <ol>
-      for i, night in nights key i {
+      for i, night in @nights key i {
         <li><Lot number={i + 1} night={night} game={@games[i]}/></li>
       }
     </ol>

@@ -41,7 +41,7 @@ test "the season adds up each tower's best answer, and not its latest setting" {
 test "the whole season can be played to its end" {
   set_time_limit(120s)
   tab = open_tab("/")
-  for i, night in nights {
+  for i, night in season.nights() {
     for circuit in 0..night.puzzle.tower.switch_count {
       if not is_on(night.puzzle.darkest, circuit) { tab.click("Switch {circuit + 1}") }
     }

@@ -2,7 +2,7 @@ import ./puzzle { answers }
 import ./setting { all_on }
 
 test "the darkest answers are the season's messages" {
-  expect nights.map(it => it.puzzle.tower.readings(it.puzzle.darkest).join(" ")) == [
+  expect nights().map(it => it.puzzle.tower.readings(it.puzzle.darkest).join(" ")) == [
     "LET THEM PASS",
     "OWLS OWN THE NIGHT",
     "WE FLY BY THE STARS",
@@ -19,7 +19,7 @@ test "the darkest answers are the season's messages" {
 }
 
 test "each tower starts unsolved, and has one darkest answer and some brighter ones" {
-  for night in nights {
+  for night in nights() {
     tower = night.puzzle.tower
     scores = answers(tower).map(answer => tower.darkness(answer))
     expect not tower.is_solved(all_on) and scores.size >= 2
@@ -27,4 +27,4 @@ test "each tower starts unsolved, and has one darkest answer and some brighter o
   }
 }
 
-expect nights.map(it => it.puzzle.tower.switch_count) == [4, 5, 6, 7, 7, 8, 9, 9, 10, 11, 12, 12]
+expect nights().map(it => it.puzzle.tower.switch_count) == [4, 5, 6, 7, 7, 8, 9, 9, 10, 11, 12, 12]

@@ -14,14 +14,14 @@ import ./setting { Circuit }
 import ./stage { Stage }
 
 const sample_text = "Happy bird day to you"
-const sample = message.hide(sample_text, 1)
+const sample = message.hide(sample_text, 1).tower
 
 const longest_clue = 100
 
 // These are outside the view, so that they're still here after a visit to try the tower out.
 var text: Text = sample_text
 var clue = ""
-var preview = at_its_darkest(sample)
+var preview = at_its_darkest(Puzzle.of(sample) else panic("the sample has no answer"))
 
 fn at_its_darkest(puzzle: Puzzle) -> Game { Game(puzzle, setting: puzzle.darkest) }
 

@@ -90,6 +90,12 @@ pub fn Game.birds(self) -> Int? {
   flock.birds_through(@darkness(), @puzzle.darkest_score())
 }
 
+// Of two answers to one tower, the darker always lets more birds through.
+pub proof fn darker_is_better(brighter: Game, darker: Game) {
+  require brighter.puzzle == darker.puzzle and brighter.darkness() < darker.darkness()
+  claim if brighter.birds() is some(fewer) and darker.birds() is some(more) { fewer < more }
+}
+
 pub fn Game.best_birds(self) -> Int? {
   flock.birds_through(@puzzle.tower.darkness(try @best), @puzzle.darkest_score())
 }

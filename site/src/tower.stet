@@ -71,6 +71,10 @@ pub fn Floor.reading(self, setting: Setting) -> Text {
   letters
 }
 
+fn Floor.darkness(self, setting: Setting) -> Int {
+  @windows.count(window => not is_on(setting, window.circuit))
+}
+
 pub fn Floor.spells_word(self, setting: Setting) -> Bool { words.is_listed(@reading(setting)) }
 
 // This is the only test of an answer. It knows nothing of what the tower's maker had in mind.
@@ -84,7 +88,12 @@ pub fn Tower.is_solved(self, setting: Setting) -> Bool {
 pub fn Tower.darkness(self, setting: Setting) -> Int {
   claim 0 <= result <= @window_count()
 
-  @floors.sum(floor => floor.windows.count(window => not is_on(setting, window.circuit)))
+  @floors.sum(floor => floor.darkness(setting))
+}
+
+// Each of a floor's windows is either read or scored, and never both.
+pub proof fn lit_or_dark(floor: Floor, setting: Setting) {
+  claim floor.reading(setting).size + floor.darkness(setting) == floor.windows.size
 }
 
 pub fn Tower.readings(self, setting: Setting) -> List<Text> {

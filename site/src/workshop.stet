@@ -34,6 +34,7 @@ view Workshop() at "/make" in Layout {
   live is_current = message.words_in(@text) == @made.tower.readings(@made.darkest)
 
   fn wire() {
+    @problem = ""
     puzzle = message.hide(@text, Random.below(1 << 30)) catch reason {
       @problem = message.explain(reason)
       return

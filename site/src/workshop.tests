@@ -75,3 +75,11 @@ test "a link that's damaged, or whose tower has no answer, says so" {
   tab = open_tab("/tower" + each("", "?plan=", "?plan=P1L2A1X4N1T3-Q4B1", "?plan=Q1X2-Z1J2"))
   expect tab.is_visible("There’s no tower at this address")
 }
+
+test "a message that's too short or too long is refused in words" {
+  tab = open_tab("/make")
+  (typed, reason) = each(("owl", "at least two words"), ("a ".repeat(8), "at most 7 floors"))
+  tab.type(message_field, typed)
+  tab.click("Wire the tower")
+  expect tab.has_text(role(:alert), reason)
+}

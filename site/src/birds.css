@@ -18,13 +18,14 @@
 @keyframes flap { to { transform: scaleY(-0.7) } }
 
 .passing {
+  --size: 1;
   fill: var(--moonlight);
   animation: pass 11s linear both;
 }
 
 @keyframes pass {
-  from { transform: translate(-30vw, 50px) }
-  to { transform: translate(calc(75vw + 1050px), -110px) }
+  from { transform: translate(-30vw, calc(90px * var(--size) - 40px)) scale(var(--size)) }
+  to { transform: translate(calc(75vw + 1050px * var(--size)), calc(-110px * var(--size))) scale(var(--size)) }
 }
 
 .circling {
@@ -54,6 +55,10 @@
 }
 
 .emblem { width: 1.3em; height: 1.3em; fill: var(--lamp) }
+
+@media (width < 56rem) {
+  .passing { --size: 0.55 }
+}
 
 @media (prefers-reduced-motion: reduce) {
   .flock, .wing { animation: none }

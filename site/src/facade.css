@@ -110,6 +110,7 @@
 .window:not(.lit) .glass { border-color: var(--dimmed) }
 
 .traced .glass { outline: max(2px, var(--cell) * 0.055) solid var(--wire) }
+.traced.lit .glass { background-color: var(--wire) }
 
 .cable {
   position: absolute;

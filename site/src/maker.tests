@@ -16,3 +16,14 @@ test "the seed decides the wiring" {
 }
 
 test "a word that isn't listed can't be hidden" { expect wire(["OWL", "XYZZY"], 7, 4, 0) is none }
+
+// Short words tie easily, since a stray A or I is a word too.
+test "a made tower doesn't start solved, and nothing ties with its message" {
+  for seed in 0..200 {
+    made = wire(["A", "I"], 4, 3, seed) else panic("no wiring was found")
+    expect not made.tower.is_solved(off([]))
+    for other in answers(made.tower) {
+      expect other == made.darkest or made.tower.darkness(other) < made.darkest_score()
+    }
+  }
+}

@@ -140,3 +140,15 @@ test "a key that's held down throws its switch once" {
   tab.key_up("2")
   expect tab.texts(css("[aria-checked=false]")) == ["2"]
 }
+
+test "a switch and its windows share a color" {
+  tab = open_tab("/")
+  expect tab.texts(css(".circuit-2 .glass")) == ["X", "Q", "Z"]
+  expect tab.texts(css(".circuit-2 .lever")) == ["2"]
+}
+
+test "a screen reader hears the floors numbered from the street up" {
+  tab = open_tab("/")
+  expect tab.texts(css("[aria-label='Floor 1'] .reading")) == ["BYPAZSS"]
+  expect tab.texts(css("[aria-label='Floor 3'] .reading")) == ["VIOXLET"]
+}

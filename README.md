@@ -31,7 +31,7 @@ That a made tower's darkest answer spells its message is checked on every call, 
 
 These are only tested.
 
-- Looking a word up in the list, and that well-formed towers aren't refused.
+- Looking a word up in the list, adding the floors' dark windows up into the score, and that well-formed towers aren't refused.
 - That the maker finds a wiring, which is tried on generated messages and on every night of 2027, and that no other answer ties with the message.
 - The hints, the count of answers, the season's total, links and saving.
 - All that the page draws and says. Page tests read back the letters, scores, cable and birds, and play the whole season. The colors, the animation and the notice for a refused copy were only checked by hand.

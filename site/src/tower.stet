@@ -29,6 +29,7 @@ pub type Tower { pub readonly floors: List<Floor>, pub readonly switch_count: In
 
 // Returns none unless the floors and their wiring keep the rules above.
 pub fn Tower.of(floors: List<Floor>, switch_count: Int) -> Tower? {
+  claim (result is not none) == is_well_formed(floors, switch_count)
   claim if result is some(tower) {
     tower.floors == floors and tower.switch_count == switch_count
   }
@@ -52,9 +53,27 @@ pub fn Tower.of(floors: List<Floor>, switch_count: Int) -> Tower? {
   Tower { floors, switch_count }
 }
 
+// The limits are written out, since links that have been sent rely on them.
+spec fn is_well_formed(floors: [Floor], switch_count: Int) -> Bool {
+  1 <= switch_count <= 12
+    and 2 <= floors.size <= 7
+    and every floor in floors {
+      1 <= floor.windows.size <= 9
+        and floor.windows.size == floors[0].windows.size
+        and every window in floor.windows { window.circuit < switch_count }
+    }
+    and every circuit in 0..switch_count {
+      floors.count(floor => floor.windows.any(window => window.circuit == circuit)) >= 2
+    }
+}
+
 pub fn Tower.width(self) -> Int { @floors[0].windows.size }
 
-pub fn Tower.window_count(self) -> Int { @floors.size * @width() }
+pub fn Tower.window_count(self) -> Int {
+  claim result == @floors.sum(floor => floor.windows.size)
+
+  @floors.size * @width()
+}
 
 pub fn Tower.setting_count(self) -> Int { 1 << @switch_count }
 
@@ -86,7 +105,12 @@ pub fn Tower.is_solved(self, setting: Setting) -> Bool {
 
 // The score: how many windows are dark.
 pub fn Tower.darkness(self, setting: Setting) -> Int {
+  claim result
+    == @floors.flat_map(floor => floor.windows).count(window => not is_on(setting, window.circuit))
   claim 0 <= result <= @window_count()
+
+  // No window is scored while its letter can be read, and none is left out.
+  claim result + @floors.sum(floor => floor.reading(setting).size) == @window_count()
 
   @floors.sum(floor => floor.darkness(setting))
 }
@@ -97,5 +121,8 @@ pub proof fn lit_or_dark(floor: Floor, setting: Setting) {
 }
 
 pub fn Tower.readings(self, setting: Setting) -> List<Text> {
+  claim result.size == @floors.size
+  claim every row in 0..@floors.size { result[row] == @floors[row].reading(setting) }
+
   @floors.map(floor => floor.reading(setting))
 }

@@ -22,3 +22,8 @@ test "the score counts windows, and not switches" {
   expect tower.darkness(off([])) == 0 and tower.darkness(off([2, 4])) == 4
   expect tower.darkness(off([1])) == 6 and tower.window_count() == 12
 }
+
+test "a window on a switch that the tower doesn't have is refused" {
+  floors = tower_of(small_plan).floors
+  expect Tower.of(floors, 4) is not none and Tower.of(floors, 3) is none
+}

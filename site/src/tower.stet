@@ -75,7 +75,37 @@ pub fn Tower.window_count(self) -> Int {
   @floors.size * @width()
 }
 
-pub fn Tower.setting_count(self) -> Int { 1 << @switch_count }
+pub fn Tower.setting_count(self) -> Int {
+  claim result == 2.power(@switch_count)
+
+  1 << @switch_count
+}
+
+// However the switches stand, one of the settings that are counted has the same lights on.
+pub proof fn every_setting_is_counted(tower: Tower, setting: Setting) {
+  spec counted = setting % tower.setting_count()
+  claim tower.is_solved(counted) == tower.is_solved(setting)
+  claim tower.darkness(counted) == tower.darkness(setting)
+
+  prove every circuit in 0..tower.switch_count {
+    is_on(counted, circuit) == is_on(setting, circuit)
+  }
+
+  prove every floor in tower.floors {
+    floor.reading(counted) == floor.reading(setting)
+      and floor.darkness(counted) == floor.darkness(setting)
+  } by {
+    lit_alike(floor, counted, setting)
+  }
+}
+
+proof fn lit_alike(floor: Floor, one: Setting, other: Setting) {
+  require every window in floor.windows {
+    is_on(one, window.circuit) == is_on(other, window.circuit)
+  }
+
+  claim floor.reading(one) == floor.reading(other) and floor.darkness(one) == floor.darkness(other)
+}
 
 // The letters that still glow, from left to right.
 pub fn Floor.reading(self, setting: Setting) -> Text {

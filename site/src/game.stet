@@ -18,6 +18,8 @@ pub type Game {
   claim if @puzzle.tower.is_solved(@setting) {
     @best is some(best) and @puzzle.tower.darkness(best) >= @puzzle.tower.darkness(@setting)
   }
+  // This covers every move, even one that's added later.
+  claim every method { @keeps_best_of(old self) }
 
 // Starts a game, or takes one up again. What's passed in may have been edited in storage, so a
 // setting that the tower doesn't have is dropped, and so is a best that doesn't solve it.
@@ -27,7 +29,11 @@ pub fn Game.new(
   best: Setting? = none,
   hinted: List<Int> = [],
 ) -> Game {
-  claim if setting < puzzle.tower.setting_count() { result.setting == setting }
+  claim result.puzzle == puzzle and result.hinted == hinted
+  claim result.setting == if setting < puzzle.tower.setting_count() { setting } else { all_on }
+
+  // The best is the one that was saved, or the answer that the switches stand on, or none at all.
+  claim if result.best is some(kept) { kept == best or kept == result.setting }
   claim if best is some(saved) and puzzle.is_answer(saved) {
     result.best is some(kept) and puzzle.tower.darkness(kept) >= puzzle.tower.darkness(saved)
   }
@@ -35,6 +41,11 @@ pub fn Game.new(
   start = if setting < puzzle.tower.setting_count() { setting } else { all_on }
   checked = if best is some(saved) and puzzle.is_answer(saved) { best } else { none }
   Game { puzzle, setting: start, best: better_of(puzzle, checked, start), hinted }
+}
+
+// Taking a game up again changes nothing.
+pub proof fn resumes_as_it_was(game: Game) {
+  claim Game(game.puzzle, setting: game.setting, best: game.best, hinted: game.hinted) == game
 }
 
 fn better_of(puzzle: Puzzle, best: Setting?, setting: Setting) -> Setting? {
@@ -49,13 +60,13 @@ pub fn Game.throw(edit self, circuit: Circuit) {
     (is_on(@setting, other) == is_on(old @setting, other)) == (other != circuit)
   }
 
-  claim @keeps_best_of(old self)
+  claim @hinted == old @hinted
 
   if circuit < @puzzle.tower.switch_count { @move_to(thrown(@setting, circuit)) }
 }
 
 pub fn Game.switch_all_on(edit self) {
-  claim @setting == all_on and @keeps_best_of(old self)
+  claim @setting == all_on and @hinted == old @hinted
 
   @move_to(all_on)
 }
@@ -68,7 +79,7 @@ fn Game.move_to(edit self, setting: Setting) {
 }
 
 // No move loses the player's best score, or credits them with a setting that they didn't reach.
-spec fn Game.keeps_best_of(self, earlier: Game) -> Bool {
+pub spec fn Game.keeps_best_of(self, earlier: Game) -> Bool {
   @puzzle == earlier.puzzle
     and (@best == earlier.best or @best == @setting)
     and if earlier.best is some(before) {

@@ -36,6 +36,18 @@ test "a saved game that doesn't fit the tower is dropped" {
   expect game.setting == all_on and game.best is none
 }
 
+test "a game is taken up with the darker of its saved best and its switches, and no more" {
+  (setting, saved, kept) = each<(Setting, Setting?, Setting?)>(
+    (all_on, off([4]), off([4])),
+    (off([4]), none, off([4])),
+    (off([2, 4]), off([4]), off([2, 4])),
+    (off([2, 4]), off([3, 4]), off([3, 4])),
+    (off([4]), off([1]), off([4])),
+  )
+
+  expect Game(puzzle_of(small_plan), setting: setting, best: saved).best == kept
+}
+
 test "hints give the darkest words one floor at a time, and then run out" {
   var game = Game(puzzle_of(small_plan))
   game.take_hint()

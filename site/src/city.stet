@@ -2,7 +2,7 @@
 import icons { Icon }
 import router
 import ./flock
-import ./game { Game }
+import ./game { Game, total_birds }
 import ./layout { Layout, NotFound }
 import ./play { Play }
 import ./progress
@@ -43,7 +43,7 @@ view SeasonNight(index: Int) {
 }
 
 view Overview() at "/season" in Layout {
-  live birds = @games.sum(game => game.best_birds() else 0)
+  live birds = total_birds(@games)
   live most_birds = @nights.size * flock.size
 
   <title>"The season · Lights Out for Migration"</title>

@@ -91,9 +91,16 @@ pub spec fn Game.keeps_best_of(self, earlier: Game) -> Bool {
 
 pub fn Game.darkness(self) -> Int { @puzzle.tower.darkness(@setting) }
 
+// The birds that an answer earns: its share of the darkest score, out of 100 and rounded down.
+spec fn earned(puzzle: Puzzle, answer: Setting) -> Int {
+  darkest = puzzle.tower.darkness(puzzle.darkest)
+  if darkest == 0 { 100 } else { 100 * puzzle.tower.darkness(answer) / darkest }
+}
+
 // How many birds get through as the switches stand. It's none while the flock has to wait.
 pub fn Game.birds(self) -> Int? {
   claim (result is not none) == @puzzle.tower.is_solved(@setting)
+  claim if result is some(birds) { birds == earned(@puzzle, @setting) }
   claim (result == flock.size)
     == (@puzzle.tower.is_solved(@setting) and @darkness() == @puzzle.darkest_score())
 
@@ -107,8 +114,39 @@ pub proof fn darker_is_better(brighter: Game, darker: Game) {
   claim if brighter.birds() is some(fewer) and darker.birds() is some(more) { fewer < more }
 }
 
+// The birds that the player is credited with. It's none until they've solved the tower.
 pub fn Game.best_birds(self) -> Int? {
+  claim if @best is some(best) { result == earned(@puzzle, best) } else { result is none }
+
+  // They're never credited with fewer than they can see getting through.
+  claim if @birds() is some(passing) { result is some(credited) and credited >= passing }
+  claim (result == flock.size) == @has_found_darkest()
+
   flock.birds_through(@puzzle.tower.darkness(try @best), @puzzle.darkest_score())
+}
+
+spec fn Game.has_found_darkest(self) -> Bool {
+  @best is some(best) and @puzzle.tower.darkness(best) == @puzzle.darkest_score()
+}
+
+// No move takes away birds that the player has been credited with.
+pub proof fn birds_are_kept(earlier: Game, later: Game) {
+  require later.keeps_best_of(earlier)
+  claim if earlier.best_birds() is some(before) {
+    later.best_birds() is some(now) and now >= before
+  }
+}
+
+// The season's total.
+pub fn total_birds(games: [Game]) -> Int {
+  claim result
+    == games.sum(game => if game.best is some(best) { earned(game.puzzle, best) } else { 0 })
+  claim 0 <= result <= games.size * flock.size
+
+  // The page says that the city is as dark as it can be just when it is.
+  claim (result == games.size * flock.size) == every game in games { game.has_found_darkest() }
+
+  games.sum(game => game.best_birds() else 0)
 }
 
 // The word that the player has been told for this floor, if any.

@@ -19,6 +19,13 @@ test "the best answer outlasts a brighter one, and starting over" {
   expect game.birds() is none and game.best == off([2, 4])
 }
 
+test "the total counts each game's best, and nothing for one that's unsolved" {
+  puzzle = puzzle_of(small_plan)
+  games = [Game(puzzle, setting: off([4]), best: off([2, 4])), Game(puzzle, setting: off([1]))]
+  expect total_birds(games) == 66 and total_birds([]) == 0
+  expect total_birds([games[0], Game(puzzle, best: off([2, 3, 4]))]) == 166
+}
+
 test "a darker tower that spells nothing isn't a best" {
   var game = Game(puzzle_of(small_plan))
   game.throw(0)

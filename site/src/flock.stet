@@ -7,6 +7,7 @@ pub fn birds_through(darkness: Int, darkest: Int) -> Int {
   proved require 0 <= darkness <= darkest <= size
   claim 0 <= result <= size
   claim (result == size) == (darkness == darkest)
+
   // It's the score's share of the darkest possible, out of 100 and rounded down.
   claim if darkest > 0 { result * darkest <= 100 * darkness < (result + 1) * darkest }
 

@@ -2,6 +2,8 @@
 import ./flock
 import ./puzzle { Puzzle }
 import ./setting { Circuit, Setting, all_on, is_on, thrown }
+import ./tower { same_words_same_score }
+import ./words
 
 pub type Game {
   pub readonly puzzle: Puzzle,
@@ -151,6 +153,11 @@ pub fn total_birds(games: [Game]) -> Int {
 
 // The word that the player has been told for this floor, if any.
 pub fn Game.hint(self, row: Int) -> Text? {
+  claim (result is not none) == (@hinted.has(row) and 0 <= row < @puzzle.tower.floors.size)
+  claim if result is some(word) {
+    word == @puzzle.tower.readings(@puzzle.darkest)[row] and words.is_listed(word)
+  }
+
   if not @hinted.has(row) { return none }
   (try @puzzle.tower.floors.get(row)).reading(@puzzle.darkest)
 }
@@ -158,6 +165,12 @@ pub fn Game.hint(self, row: Int) -> Text? {
 // A hint goes to the highest floor where it would be news. Someone who has tied with the darkest
 // answer gets none, even if their words are different.
 pub fn Game.next_hint(self) -> Int? {
+  claim (result is none)
+    == (@birds() == flock.size or every row in 0..@puzzle.tower.floors.size { not @is_news(row) })
+  claim if result is some(row) {
+    @is_news(row) and every higher in 0..row { not @is_news(higher) }
+  }
+
   if @birds() == flock.size { return none }
   for row, floor in @puzzle.tower.floors {
     if not @hinted.has(row) and floor.reading(@setting) != floor.reading(@puzzle.darkest) {
@@ -168,8 +181,38 @@ pub fn Game.next_hint(self) -> Int? {
   none
 }
 
+// The player hasn't been told this floor's darkest word, and can't read it there either.
+spec fn Game.is_news(self, row: Int) -> Bool {
+  @puzzle.tower.floors.get(row) is some(floor)
+    and not @hinted.has(row)
+    and floor.reading(@setting) != floor.reading(@puzzle.darkest)
+}
+
+// Hints never mislead, or run out too soon. Whoever follows them all gets every bird through.
+pub proof fn hints_lead_to_the_darkest(game: Game) {
+  require game.next_hint() is none
+  require every row, floor in game.puzzle.tower.floors {
+    if game.hint(row) is some(word) { floor.reading(game.setting) == word }
+  }
+
+  claim game.birds() == flock.size
+
+  if game.birds() != flock.size {
+    prove every row, floor in game.puzzle.tower.floors {
+      not game.is_news(row) and floor.reading(game.setting) == floor.reading(game.puzzle.darkest)
+    }
+
+    same_words_same_score(game.puzzle.tower, game.setting, game.puzzle.darkest)
+  }
+}
+
 pub fn Game.take_hint(edit self) {
   claim @setting == old @setting and @best == old @best
+  claim if (old self).next_hint() is some(row) {
+    @hinted == old @hinted + [row]
+  } else {
+    @hinted == old @hinted
+  }
 
   if @next_hint() is some(row) { @hinted.push(row) }
 }

@@ -63,6 +63,11 @@ test "hints give the darkest words one floor at a time, and then run out" {
   expect game.hint(1) == "BAN" and game.next_hint() is none
 }
 
+test "a saved hint for a floor that the tower doesn't have is ignored" {
+  game = Game(puzzle_of(small_plan), hinted: [-1, 2])
+  expect game.hint(each(-1, 0, 1, 2)) is none and game.next_hint() == 0
+}
+
 test "a hint skips a floor that already has its darkest word" {
   expect Game(puzzle_of("C1A1T1S2-D1O1X3X2-A1X3X3X3"), setting: off([2])).next_hint() == 1
 }

@@ -150,6 +150,12 @@ pub proof fn lit_or_dark(floor: Floor, setting: Setting) {
   claim floor.reading(setting).size + floor.darkness(setting) == floor.windows.size
 }
 
+pub proof fn same_words_same_score(tower: Tower, one: Setting, other: Setting) {
+  require every floor in tower.floors { floor.reading(one) == floor.reading(other) }
+  claim tower.is_solved(one) == tower.is_solved(other)
+  claim tower.darkness(one) == tower.darkness(other)
+}
+
 pub fn Tower.readings(self, setting: Setting) -> List<Text> {
   claim result.size == @floors.size
   claim every row in 0..@floors.size { result[row] == @floors[row].reading(setting) }

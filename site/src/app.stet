@@ -2,7 +2,11 @@
 import calls { CallError }
 import ./city
 import ./layout { Layout, NotFound }
+import ./progress
 import ./tonight
 import ./workshop
+
+// No screen can change what's saved, except by making a move.
+claim never uses Storage.set except [progress.make]
 
 view Elsewhere(_: CallError) at else in Layout { <NotFound/> }

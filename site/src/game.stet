@@ -62,6 +62,13 @@ pub fn Game.throw(edit self, circuit: Circuit) {
     (is_on(@setting, other) == is_on(old @setting, other)) == (other != circuit)
   }
 
+  claim @setting
+    == if circuit < @puzzle.tower.switch_count {
+      thrown(old @setting, circuit)
+    } else {
+      old @setting
+    }
+
   claim @hinted == old @hinted
 
   if circuit < @puzzle.tower.switch_count { @move_to(thrown(@setting, circuit)) }

@@ -3,8 +3,9 @@ import icons { Icon }
 import widgets/shortcuts { Command }
 import ./facade { Facade }
 import ./game { Game }
-import ./progress { Move }
+import ./progress
 import ./report { Banner, Report, Score }
+import ./saves { Move }
 import ./season { Night }
 import ./setting { Circuit, all_on }
 import ./stage { Stage }

@@ -21,6 +21,15 @@ test "two tabs play the same game, and neither loses the other's best" {
   expect first.texts(css(".score dd")) == ["0", "10", "10"]
 }
 
+test "a tab that slept through another's moves doesn't undo them" {
+  tab = open_tab("/")
+  theirs = "\{\"{first_plan}\":\{\"setting\":0,\"best\":10},\"A1-I1\":\{\"hinted\":[1]}}"
+  tab.store(:local, "games", theirs, is_heard: false)
+  tab.click("Switch 2")
+  expect tab.texts(css(".score dd")) == ["3", "10", "10"]
+  expect (tab.stored(:local, "games") else "").contains("A1-I1")
+}
+
 test "saved text that's damaged, or that claims a false best, starts a new game" {
   tab = open_tab("/")
   game = each(`{"setting":16,"best":15}`, `{"setting":-1}`, "7", "")

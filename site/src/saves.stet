@@ -1,0 +1,73 @@
+// What's saved of each game, and what a move does to it.
+import json { Json }
+import ./game { Game, resumes_as_it_was }
+import ./plan
+import ./puzzle { Puzzle }
+import ./setting { Circuit, Setting, all_on, thrown }
+
+// Settings are saved in place of scores, so that each one is checked again when it's read.
+pub data SavedGame { setting: Setting = all_on, best: Setting? = none, hinted: List<Int> = [] }
+SavedGame is Json
+
+// A game is filed under its tower's plan, so it can never be taken up on a different tower.
+pub type Saves = Map<Text, SavedGame>
+
+pub type Move = throw(Circuit) | switch_all_on | take_hint
+
+pub fn resume(saves: Saves, puzzle: Puzzle) -> Game {
+  spec saved = saves.get(plan.write(puzzle.tower)) else SavedGame {}
+  claim result.puzzle == puzzle and result.hinted == saved.hinted
+  claim result.setting
+    == if saved.setting < puzzle.tower.setting_count() { saved.setting } else { all_on }
+
+  // A best is neither made up nor lost.
+  claim if result.best is some(best) { best == saved.best or best == result.setting }
+  claim if saved.best is some(before) and puzzle.is_answer(before) {
+    result.best is some(best) and puzzle.tower.darkness(best) >= puzzle.tower.darkness(before)
+  }
+
+  found = saves.get(plan.write(puzzle.tower)) else return Game(puzzle)
+  Game(puzzle, setting: found.setting, best: found.best, hinted: found.hinted)
+}
+
+// What the player should see after a move.
+spec fn follows(after: Game, before: Game, move: Move) -> Bool {
+  setting = match move {
+    :throw(circuit) if circuit < before.puzzle.tower.switch_count => thrown(before.setting, circuit)
+    :switch_all_on => all_on
+    else => before.setting
+  }
+
+  after.setting == setting
+    and if move is :take_hint and before.next_hint() is some(row) {
+      after.hinted == before.hinted + [row]
+    } else {
+      after.hinted == before.hinted
+    }
+}
+
+// The page draws only what it takes up from the saves, so that's what these claims compare.
+pub fn make(edit saves: Saves, move: Move, puzzle: Puzzle) {
+  claim follows(resume(saves, puzzle), resume(old saves, puzzle), move)
+  claim resume(saves, puzzle).keeps_best_of(resume(old saves, puzzle))
+  claim every key: Text {
+    key == plan.write(puzzle.tower) or saves.get(key) == (old saves).get(key)
+  }
+
+  var game = resume(saves, puzzle)
+  match move {
+    :throw(circuit) => game.throw(circuit)
+    :switch_all_on => game.switch_all_on()
+    :take_hint => game.take_hint()
+  }
+
+  spec moved = game
+  saves[plan.write(puzzle.tower)] = SavedGame {
+    setting: game.setting,
+    best: game.best,
+    hinted: game.hinted,
+  }
+
+  proof resumes_as_it_was(moved)
+  prove resume(saves, puzzle) == moved
+}

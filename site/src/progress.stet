@@ -4,7 +4,7 @@ import ./game { Game }
 import ./puzzle { Puzzle }
 import ./saves { Move, Saves }
 
-live saved = storage.slot("games", Saves())
+live saved = storage.slot("games", Saves(), from_text: saves.read)
 
 pub fn game_of(puzzle: Puzzle) -> Game { saves.resume(@saved.value, puzzle) }
 

@@ -40,6 +40,15 @@ test "saved text that's damaged, or that claims a false best, starts a new game"
   expect tab.is_visible("30 of 100 birds got through")
 }
 
+test "one damaged game doesn't cost the player their others" {
+  tab = open_tab("/")
+  damaged = each(`{"setting":-1}`, `{"best":4096}`, "7", "null")
+  tab.store(:local, "games", "\{\"A1-I1\":{damaged},\"{first_plan}\":\{\"best\":10}}")
+  tab.click("Switch 2")
+  tab.reload()
+  expect tab.texts(css(".score dd")) == ["3", "10", "10"]
+}
+
 test "a saved game is found by its tower's plan" {
   tab = open_tab("/")
   tab.store(:local, "games", "\{\"{first_plan}\":\{\"setting\":1,\"best\":2}}")

@@ -14,6 +14,18 @@ pub type Saves = Map<Text, SavedGame>
 
 pub type Move = throw(Circuit) | switch_all_on | take_hint
 
+pub fn read(text: Str) -> Saves? { json.decode_saved<Saves>(text) catch _ { salvage(text) } }
+
+// Reads each game by itself, so that a damaged one doesn't take the others with it.
+fn salvage(text: Str) -> Saves? {
+  var saves = Saves()
+  for key, written in try json.try_decode<Map<Text, json.RawJson>>(text) {
+    if json.try_decode<SavedGame>(written.text()) is some(saved) { saves[key] = saved }
+  }
+
+  saves
+}
+
 pub fn resume(saves: Saves, puzzle: Puzzle) -> Game {
   spec saved = saves.get(plan.write(puzzle.tower)) else SavedGame {}
   claim result.puzzle == puzzle and result.hinted == saved.hinted

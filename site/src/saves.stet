@@ -14,7 +14,9 @@ pub type Saves = Map<Text, SavedGame>
 
 pub type Move = throw(Circuit) | switch_all_on | take_hint
 
-pub fn read(text: Str) -> Saves? { json.decode_saved<Saves>(text) catch _ { salvage(text) } }
+pub fn read(text: Str) -> Saves? {
+  json.decode_saved<Saves>(text) catch _ { salvage(text) }
+}
 
 // Reads each game by itself, so that a damaged one doesn't take the others with it.
 fn salvage(text: Str) -> Saves? {
@@ -62,6 +64,8 @@ spec fn follows(after: Game, before: Game, move: Move) -> Bool {
 pub fn make(edit saves: Saves, move: Move, puzzle: Puzzle) {
   claim follows(resume(saves, puzzle), resume(old saves, puzzle), move)
   claim resume(saves, puzzle).keeps_best_of(resume(old saves, puzzle))
+
+  // No other tower's game is touched.
   claim every key: Text {
     key == plan.write(puzzle.tower) or saves.get(key) == (old saves).get(key)
   }

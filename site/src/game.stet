@@ -209,6 +209,7 @@ pub proof fn hints_lead_to_the_darkest(game: Game) {
       not game.is_news(row) and floor.reading(game.setting) == floor.reading(game.puzzle.darkest)
     }
 
+    // So the switches stand on an answer that's as dark as the darkest.
     same_words_same_score(game.puzzle.tower, game.setting, game.puzzle.darkest)
   }
 }

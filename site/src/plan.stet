@@ -76,7 +76,6 @@ fn read_floor(text: [u8]) -> Floor? {
 
   var windows = List<Window>(), at = 0
   while at < text.size {
-    invariant 0 <= at <= text.size
     invariant every floor: Floor {
       if text == floor_text(floor.windows) {
         windows.is_prefix_of(floor.windows)

@@ -1,3 +1,6 @@
+import codec
+import sha256
+import ./plan
 import ./words
 
 fn on(text: Str) -> Night {
@@ -14,16 +17,34 @@ test "a date always has the same tower, and the next date has another" {
   expect on("2027-01-08") == on("2027-01-08") and on("2027-01-08").puzzle != on("2027-01-09").puzzle
 }
 
+// A game is saved under its tower's plan, so rewiring a date strands the games saved for it.
+test "a date keeps the name and the message that it has always had" {
+  (date, name, message) = each(
+    ("1969-12-31", "Orchard Court", "BOLD LOONS SING ROUND QUIET DUNES"),
+    ("2027-01-08", "Granite Point", "WILD ROBINS RACE NEAR STILL ROOFS"),
+    ("9999-12-31", "Copper Court", "HARDY ROBINS STEER OVER STILL PARKS"),
+  )
+
+  night = on(date)
+  expect night.name == name
+  expect night.puzzle.tower.readings(night.puzzle.darkest).join(" ") == message
+}
+
 test "dates far in the past and the future have towers" {
   expect on(each("0001-01-01", "1969-12-31", "9999-12-31")).puzzle.tower.floors.size == 6
 }
 
-test "every night of a year has a tower with several answers, whose clue names its birds" {
+test "every night of 2027 keeps its wiring, has several answers, and names its birds in its clue" {
   set_time_limit(120s)
   first = time.Date.parse("2027-01-01") else panic("that's no date")
+  var plans = ""
   for days in 0..365 {
     night = on("{first.plus_days(days) else first}")
     birds = night.puzzle.tower.readings(night.puzzle.darkest)[1]
     expect night.puzzle.answer_count >= 2 and night.clue.ends_with(" {birds.lower_ascii()}.")
+    plans += "{plan.write(night.puzzle.tower)} "
   }
+
+  expect codec.hex(sha256.sha256(plans))
+    == "bd6d98f8cb32107f50f77342ed93564a11dd7f8f6816ae392892468606e6837c"
 }

@@ -1,3 +1,5 @@
+import codec
+import sha256
 import ./puzzle { answers }
 import ./setting { all_on }
 
@@ -16,6 +18,13 @@ test "the darkest answers are the season's messages" {
     "COUNT THEM AS THEY CROSS THE MOON",
     "SEE YOU ALL BACK HERE IN SPRING",
   ]
+}
+
+// A game is saved under its tower's plan, so even a changed decoy strands the games saved for it.
+test "the towers keep their wiring" {
+  plans = nights().map(it => plan.write(it.puzzle.tower)).join(" ")
+  expect codec.hex(sha256.sha256(plans))
+    == "628a3c88e6448bbfacdb434afb8d598107a55df54b2d9c24c99d6637998c7fa5"
 }
 
 test "each tower starts unsolved, and has one darkest answer and some brighter ones" {

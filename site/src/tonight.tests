@@ -39,6 +39,31 @@ test "solving a date's tower leads to the night before" {
   expect tab.is_visible("The night of February 28, 2027") and tab.count(css(".window.lit")) == 48
 }
 
+// The other tests of the nightly towers run as native code, and this one as the page's JavaScript.
+test "a game that was saved for a date is still there" {
+  (date, plan, best, score) = each(
+    (
+      "2027-01-08",
+      "W2M9I7L10U5D8E9W9-R7O4B8I1N6T5R5S10-T3R4A1C5N3C6E7S3"
+        + "-B9U9Y5N8K9E10A2R1-S6T10I4L2F9L7E9A5-P3R8H5G5O7O4F6S1",
+      276,
+      "20",
+    ),
+    (
+      "1969-12-31",
+      "O4B10O7L5D8U2L3Y3-L5S2O9O1N10E6R6S7-S10T3I9S2N8G5R4Y3"
+        + "-A3R9O7U10N8C4D5S2-Q10U9I1I4E8S6T7S6-D1T6U9E2N5E7R6S8",
+      46,
+      "20",
+    ),
+  )
+
+  tab = open_blank_tab()
+  tab.store(:local, "games", "\{\"{plan}\":\{\"best\":{best}}}")
+  tab.visit("/date/{date}")
+  expect tab.texts(css(".score dd")) == ["0", score, score]
+}
+
 test "a date that doesn't exist has no tower" {
   expect open_tab("/date/2027-02-30").is_visible("There’s no tower at this address")
 }

@@ -60,6 +60,12 @@ test "the message is still there after trying its tower" {
   expect tab.value(message_field) == "good night" and tab.value("Link to send") == link
 }
 
+test "a link that was sent before still opens its tower and its clue" {
+  tab = open_tab("/tower?plan=P1L2A1X4N1T3-Q4B1R2A1N1D3&clue=Fry%20%26%20forbid")
+  expect tab.texts(css(".reading")) == ["PLAXNT", "QBRAND"]
+  expect tab.texts(css(".clue")) == ["Clue to the darkest answer: Fry & forbid"]
+}
+
 test "every answer to a tower is accepted, though a link plans none of them" {
   tab = open_tab("/tower?plan={small_plan}")
   var results = List<Text>()

@@ -23,6 +23,19 @@ test "the next tower is offered once this one is solved, and starts with its own
   expect tab.texts(css("h1")) == ["Athena House"]
 }
 
+test "the next tower is still offered after the answer is spoiled, and after a reload" {
+  tab = open_tab("/")
+  tab.click("Switch 1")
+  expect not tab.is_visible("Next tower")
+  for number in [1, 2] { tab.click("Switch {number}") }
+  tab.click(each("Switch 1", "All lights on"))
+  expect tab.is_visible("The flock is waiting") and tab.is_visible("Next tower")
+  tab.reload()
+  expect tab.is_visible("Next tower")
+  tab.visit("/")
+  expect tab.texts(css("h1")) == ["Athena House"]
+}
+
 test "the season adds up each tower's best answer, and not its latest setting" {
   tab = open_tab("/night/1")
   for number in [2, 4, 1] { tab.click("Switch {number}") }
@@ -34,8 +47,17 @@ test "the season adds up each tower's best answer, and not its latest setting" {
   expect tab.is_visible("146 of 1,200 birds have got through")
   expect tab.texts(css(".result"))[..3] == ["100 of 100 birds", "46 of 100 birds", "6 switches"]
   expect tab.texts(css("q")) == ["LET THEM PASS"]
+  expect tab.texts(css(".solved b")) == ["1. The Old Exchange", "2. Athena House"]
+  expect not tab.has_text(css(".city"), "The city is as dark as it can be.")
   expect tab.count(css("li:nth-child(1) rect:not(.lit)")) == 10
   expect tab.count(css("li:nth-child(2) rect:not(.lit)")) == 6
+}
+
+test "each of the city's towers leads to its own night" {
+  tab = open_tab("/season")
+  (number, name) = each((1, "The Old Exchange"), (12, "The Spire"))
+  tab.click(css("li:nth-child({number}) a"))
+  expect tab.texts(css("h1")) == [name] and tab.title().starts_with(name)
 }
 
 test "the whole season can be played to its end" {
@@ -46,11 +68,13 @@ test "the whole season can be played to its end" {
       if not is_on(night.puzzle.darkest, circuit) { tab.click("Switch {circuit + 1}") }
     }
 
-    expect tab.is_visible("All 100 birds got through")
+    expect tab.is_visible("All 100 birds got through") and tab.is_visible(night.afterword)
+    expect tab.texts(css(".eyebrow")).map(it => it.upper_ascii()) == ["NIGHT {i + 1} OF 12"]
     tab.click(if i < 11 { "Next tower" } else { "See your season" })
   }
 
   expect tab.is_visible("1,200 of 1,200 birds have got through")
+  expect tab.has_text(css(".city"), "The city is as dark as it can be.")
   tab.visit("/")
   expect tab.count(css("q")) == 12
 }

@@ -152,3 +152,27 @@ test "a screen reader hears the floors numbered from the street up" {
   expect tab.texts(css("[aria-label='Floor 1'] .reading")) == ["BYPAZSS"]
   expect tab.texts(css("[aria-label='Floor 3'] .reading")) == ["VIOXLET"]
 }
+
+test "a screen reader hears which windows are dark, and which floors spell a word" {
+  tab = open_tab("/")
+  window = css(".floor:nth-child(1) .circuit-2")
+  expect tab.name_of(window) == "X, lit, on switch 2"
+  tab.click("Switch 2")
+  expect tab.name_of(window) == "X, dark, on switch 2"
+  for number in [1, 4] { tab.click("Switch {number}") }
+  expect tab.texts(css(".sign")) == ["E", "TE", "AS is a word"]
+}
+
+test "the clue is there from the start, and the afterword comes with the darkest answer alone" {
+  afterword = "Most songbirds migrate at night, and a lit tower can draw them off course."
+  tab = open_tab("/")
+  expect tab.texts(css(".clue"))
+    == ["Clue to the darkest answer: What to do when birds are coming."]
+  expect not tab.is_visible(afterword)
+  tab.click("Switch 2")
+  expect not tab.is_visible(afterword)
+  tab.click("Switch 4")
+  expect tab.is_visible(afterword)
+  tab.click("Switch 1")
+  expect not tab.is_visible(afterword)
+}

@@ -1,10 +1,13 @@
 // The page starts here. Its screens are in the files that this one imports.
 import calls { CallError }
 import ./city
+import ./copying { BrowserCopier, Copier }
 import ./layout { Layout, NotFound }
 import ./progress
 import ./tonight
 import ./workshop
+
+with Copier = BrowserCopier {}
 
 // No screen can change what's saved, except by making a move.
 claim never uses Storage.set except [progress.make]

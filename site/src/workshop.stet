@@ -2,6 +2,7 @@
 import browser
 import icons { Icon }
 import router
+import ./copying { Copier }
 import ./facade { Facade }
 import ./game { Game }
 import ./layout { Layout, NotFound }
@@ -80,7 +81,7 @@ view Share(puzzle: Puzzle) {
     skip if running
 
     wanted = @link
-    @is_refused = not await Clipboard.write(wanted)
+    @is_refused = (await Copier.copy_text(wanted)) is not :copied
     @copied = if @is_refused { none } else { wanted }
   }
 

@@ -89,3 +89,24 @@ test "a message that's too short or too long is refused in words" {
   tab.click("Wire the tower")
   expect tab.has_text(role(:alert), reason)
 }
+
+type RefusingCopier {}
+
+RefusingCopier is Copier {
+  fn copy_text(self, _text: Str) -> Copier.copy_text { :refused }
+}
+
+test "a copy that the browser refuses isn't called copied" with Copier = RefusingCopier {} {
+  tab = open_tab("/make")
+  tab.click("Copy the link")
+  expect tab.has_text(role(:alert), "wouldn’t copy it") and not tab.is_visible("Copied")
+}
+
+test "playing with the preview changes neither the link nor what's saved" {
+  tab = open_tab("/make")
+  link = tab.value("Link to send")
+  expect tab.texts(css(".reading")) == ["HAPPY", "BIRD", "DAY", "TO", "YOU"]
+  tab.click(css(".floor:nth-child(1) .window:nth-child(1)"))
+  expect tab.texts(css(".reading"))[0] != "HAPPY"
+  expect tab.value("Link to send") == link and tab.stored(:local, "games") is none
+}

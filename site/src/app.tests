@@ -23,6 +23,32 @@ test "the largest tower and its words fit the window, and stay still as it's sol
   expect [tab.bounding_box(css(".floors")), tab.bounding_box(css(".switchboard"))] == before
 }
 
+test "windows are laid out in the order that they're read, with each floor's word beside it" {
+  tab = open_tab("/night/1")
+  windows = tab.bounding_boxes(css(".glass"))
+  for i in 1..21 {
+    (last, next) = (windows[i - 1], windows[i])
+    if i % 7 == 0 {
+      expect next.x == windows[0].x and next.y >= last.y + last.height
+    } else {
+      expect next.y == last.y and next.x >= last.x + last.width
+    }
+  }
+
+  for row, word in tab.bounding_boxes(css(".reading")) {
+    end = windows[7 * row + 6]
+    expect word.x > end.x + end.width and end.y < word.y + word.height / 2.0 < end.y + end.height
+  }
+}
+
+test "a lever is up while its circuit is on, and down while it's off" {
+  tab = open_tab("/night/1")
+  tab.click("Switch 2")
+  tab.reload()  // So that the lever isn't caught as it slides.
+  levers = tab.bounding_boxes(css(".lever"))
+  expect levers[1].y > levers[0].y + levers[0].height / 2.0 and levers[2].y == levers[0].y
+}
+
 test "on a phone, the result is shown by the tower as well" {
   tab = open_tab("/")
   tab.resize(390, 700)

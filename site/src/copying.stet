@@ -4,6 +4,7 @@ pub port Copier {
 }
 
 pub data BrowserCopier {}
+
 pub BrowserCopier is Copier {
   fn copy_text(self, text: Str) -> Copier.copy_text {
     if await Clipboard.write(text) { :copied } else { :refused }

@@ -3,7 +3,7 @@
 // answer.
 import random { Rng }
 import ./puzzle { Puzzle, answers }
-import ./setting { Circuit }
+import ./setting { Circuit, Setting, all_on }
 import ./tower { Floor, Letter, Tower, Window }
 import ./weave { Role, Row, Rows }
 
@@ -13,6 +13,7 @@ const most_tries = 400
 // Returns none if no wiring turned up.
 pub fn wire(message: List<Text>, width: Int, switch_count: Int, seed: Int) -> Puzzle? {
   claim if result is some(made) { made.tower.readings(made.darkest) == message }
+  claim if result is some(made) { has_one_darkest(made) and not made.tower.is_solved(all_on) }
 
   var rng = random.new(seed)
   choices = message.map(word => weave.rows_for(word, width))
@@ -26,10 +27,20 @@ pub fn wire(message: List<Text>, width: Int, switch_count: Int, seed: Int) -> Pu
   none
 }
 
+pub spec fn has_one_darkest(puzzle: Puzzle) -> Bool {
+  every other: Setting {
+    if puzzle.is_answer(other) and other != puzzle.darkest {
+      puzzle.tower.darkness(other) < puzzle.tower.darkness(puzzle.darkest)
+    }
+  }
+}
+
 // The tower doesn't start out solved, and no other answer ties with the darkest.
 fn is_fair(made: Puzzle) -> Bool {
-  scores = answers(made.tower).map(answer => made.tower.darkness(answer))
-  not scores.has(0) and scores.count(score => score == made.darkest_score()) == 1
+  darkest_score = made.darkest_score()
+  not made.tower.is_solved(all_on)
+    and answers(made.tower)
+      .all(answer => answer == made.darkest or made.tower.darkness(answer) < darkest_score)
 }
 
 fn guess_tower(

@@ -1,7 +1,7 @@
 // Turns what someone types into a tower that hides it.
 import ./maker
 import ./puzzle { Puzzle }
-import ./setting { max_switches }
+import ./setting { all_on, max_switches }
 import ./tower { max_floors, max_width }
 import ./words
 
@@ -25,6 +25,9 @@ pub fn words_in(text: Str) -> List<Text> {
 // A longer message gets more switches, and a longer word gets wider floors.
 pub fn hide(text: Str, seed: Int) -> Puzzle {
   claim if succeeds { result.tower.readings(result.darkest) == words_in(text) }
+  claim if succeeds {
+    maker.has_one_darkest(result) and not result.tower.is_solved(all_on)
+  }
 
   message = words_in(text)
   if message.size < 2 { fail Problem.too_short }

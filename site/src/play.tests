@@ -61,6 +61,14 @@ test "the keyboard's focus traces a circuit, and so does a finger after it lifts
   expect tab.texts(css(".window.traced .glass")) == ["X", "Q", "Z"]
 }
 
+test "a circuit stops being traced when the focus leaves its switch" {
+  tab = open_tab("/")
+  tab.focus("Switch 3")
+  expect tab.count(css(".cable")) == 1
+  tab.focus("Hint")
+  expect tab.count(css(".cable")) == 0
+}
+
 test "the flock waits until every floor spells a word" {
   tab = open_tab("/")
   expect tab.is_visible("0 of 3 floors spell a word.")

@@ -77,6 +77,14 @@ test "every answer to a tower is accepted, though a link plans none of them" {
   expect results == ["33 of", "66 of", "All", "66 of"].map(it => "{it} 100 birds got through")
 }
 
+test "either of two answers that tie saves the flock, and is quoted in its own words" {
+  tab = open_tab("/tower?plan=O1W1L1S2K2Y2-F1L1Y1A2I2R2")
+  (number, quoted) = each((1, "“SKY AIR”"), (2, "“OWL FLY”"))
+  tab.click("Switch {number}")
+  expect tab.texts(css(".report h2")) == ["All 100 birds got through"]
+  expect tab.texts(css(".message")) == [quoted] and tab.is_disabled("Hint")
+}
+
 test "a link that's damaged, or whose tower has no answer, says so" {
   tab = open_tab("/tower" + each("", "?plan=", "?plan=P1L2A1X4N1T3-Q4B1", "?plan=Q1X2-Z1J2"))
   expect tab.is_visible("There’s no tower at this address")

@@ -9,7 +9,7 @@ A word puzzle in a web page. Each window of a tower shows a letter, and each swi
 Press a switch or a window to throw its circuit, or point at one to trace its cable. The keys 1 to 9, 0, - and = throw the switches too, H gives a hint, and R puts all the lights on. Your games are kept in the browser.
 
     stet run --watch    # serves it at http://127.0.0.1:8080
-    stet test
+    stet test --scripts
     stet prove
     stet release        # writes the site to site/dist
 
@@ -17,32 +17,51 @@ Serve it at the top of a site, with index.html for every address that isn't a fi
 
 ## The rules that it keeps
 
-These are proved, for every tower and every setting.
+### Proved, for every tower and every setting
 
-- Every window is on exactly one circuit. A tower has at most twelve switches, and each one reaches at least two floors.
+- Every window is on exactly one circuit. A tower has at most twelve switches, and each one reaches at least two floors. No tower that keeps these rules is refused, if it has two to seven equal floors of up to nine windows.
 - Throwing a switch changes its own circuit and no other.
-- A floor reads as its lit letters from left to right, and each of its other windows counts as dark.
+- A floor reads as its lit letters from left to right. The score is the number of dark windows in the whole tower.
 - A setting is accepted if and only if every floor spells a listed word, whether or not anyone planned it.
-- Some accepted setting has the darkest possible score, and none has a darker one. A tower is refused as unsolvable only if no setting solves it.
-- Of two answers, the darker lets more birds through. All 100 get through just when the answer is as dark as possible.
-- No move lowers your best score, and your best is always a real answer.
+- Some accepted setting has the darkest possible score, and none has a darker one. A tower is refused as unsolvable only if no setting solves it. The count of answers counts each one once.
+- The birds that get through are the score's share of the darkest possible, rounded down. So of two answers, the darker lets more through, and all 100 get through just when the answer is as dark as possible.
+- No move lowers your best score. Your best is always a real answer, and is either the one that was saved or one that your switches have stood on.
+- You're credited with the birds of your best answer, and with none for an unsolved tower. The season's total is the sum of those.
+- A hint names a floor's word in the darkest answer, and goes to the highest floor where that's news. If you take hints until they run out, and follow them all, every bird gets through.
+- What's saved after a move is taken up again with that move made, and nothing else changed but a better best. No other tower's game is touched, and the page has no other way to write to storage.
+- The plan in a link reads back as the tower that it was made from, and no two towers have the same plan.
 
-That a made tower's darkest answer spells its message is checked on every call, since the maker guesses wirings until one passes.
+### Where the proofs stop
 
-These are only tested.
+- "Listed" means that the lookup finds the word. The lookup and the list itself are only tested.
+- The proofs of saving are about the games once they've been read. Turning them into JSON and back, and keeping them in the browser, are only tested. Someone who edits their own storage can give themselves any real answer as a best, and if two tabs save within a few milliseconds, one move can be lost.
+- Putting a plan in an address, and getting it out again, is only tested.
+- No proof says what a view draws, or which move a button makes.
 
-- Looking a word up in the list, adding the floors' dark windows up into the score, and that well-formed towers aren't refused.
-- That the maker finds a wiring, which is tried on generated messages and on every night of 2027, and that no other answer ties with the message.
-- The hints, the count of answers, the season's total, links and saving.
-- All that the page draws and says. Page tests read back the letters, scores, cable and birds, and play the whole season. The colors, the animation and the notice for a refused copy were only checked by hand.
+### Checked on every call
+
+A made tower's darkest answer spells its message, no other answer ties with it, and the tower doesn't start out solved. The maker guesses wirings until one passes those checks, and it's proved to return no other.
+
+### Only tested
+
+- That the lookup finds each word in the list, and none of the near misses that were tried.
+- That the word list, the season's wiring, the towers of every night of 2027 and the form of a link don't change.
+- That the maker finds a wiring, which is tried on generated messages and on every night of 2027, and how it splits a message into words.
+- That games outlast a reload, a second tab and a damaged game beside them.
+- What the page says, and tells a screen reader. Page tests play the whole season, and compare one tower with a plain model under each of its settings and through random moves.
+- That dark windows look dark, lit ones look lit, and their letters can be read. test/lights.py checks that in pictures of the first tower, so it needs `--scripts`, Python 3.10 and Chromium.
+
+The other colors and the animation were only checked by hand.
 
 ## Where the brief was silent
 
 - The score is the number of dark windows. A floor that's wholly dark isn't a word, but A and I are.
-- The birds that get through are the score's share of the darkest possible, rounded down. The rest circle the roof, and none is hurt.
+- The birds that don't get through circle the roof, and none is hurt.
 - A hint names one floor's word in the darkest answer. Hints are free.
 - The list has about 18,000 everyday words of up to eight letters, mostly in American spelling. It was written for this game, and regular endings were added with a spelling checker's help, so some real words are missing. You can search it from the help.
-- A change to the list can change a tower's darkest score, and a change to the list or the maker rewires the nightly towers. Links and the season keep their wiring, and a test pins the season's messages.
+- A change to the list can change a tower's darkest score, and a change to the list or the maker rewires the nightly towers. Links and the season keep their wiring, but a link can lose its answer, and a rewired night strands its saved games. So tests pin the list and the towers, and fail on any such change.
+- The way on to the next tower stays once a tower has been solved, even if you then spoil the answer. A tower's afterword shows only while the switches stand on its darkest answer.
+- A saved game that can't be read starts afresh, and the others are kept.
 - Any date's tower can be played from its address, even one that's still to come.
 
 ## The code
@@ -51,9 +70,9 @@ It's all in site/src. The files in the first two rows have no vars or views.
 
 | Job | Files |
 |-|-|
-| The rules | words, setting, tower, puzzle, flock, game |
+| The rules | words, setting, tower, puzzle, flock, game, saves |
 | Writing and making towers | plan, weave, maker, message, season, nightly, wiring |
-| Saving | progress |
+| The browser's storage and clipboard | progress, copying |
 | Screens | app, layout, city, tonight, workshop, play, help |
 | Their parts | stage, facade, switchboard, report, birds, scenery |
 

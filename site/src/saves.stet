@@ -14,9 +14,7 @@ pub type Saves = Map<Text, SavedGame>
 
 pub type Move = throw(Circuit) | switch_all_on | take_hint
 
-pub fn read(text: Str) -> Saves? {
-  json.decode_saved<Saves>(text) catch _ { salvage(text) }
-}
+pub fn read(text: Str) -> Saves? { json.try_decode<Saves>(text) else try salvage(text) }
 
 // Reads each game by itself, so that a damaged one doesn't take the others with it.
 fn salvage(text: Str) -> Saves? {

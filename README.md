@@ -19,7 +19,7 @@ Serve it at the top of a site, with index.html for every address that isn't a fi
 
 ### Proved, for every tower and every setting
 
-- Every window is on exactly one circuit. A tower has at most twelve switches, and each one reaches at least two floors. No tower that keeps these rules is refused, if it has two to seven equal floors of up to nine windows.
+- Every window is on exactly one circuit. A tower has at most twelve switches, and each one reaches at least two floors. A tower that keeps these rules, with two to seven equal floors of up to nine windows, is never refused as malformed.
 - Throwing a switch changes its own circuit and no other.
 - A floor reads as its lit letters from left to right. The score is the number of dark windows in the whole tower.
 - A setting is accepted if and only if every floor spells a listed word, whether or not anyone planned it.

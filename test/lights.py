@@ -4,9 +4,13 @@
 A page test can see a window's classes, but not the colors that the style sheets give them.
 """
 import json
+import os
+import shlex
+import shutil
 import struct
 import subprocess
 import sys
+import tempfile
 import zlib
 
 # The first night's wiring, from the roof down.
@@ -31,19 +35,42 @@ DIMMEST_LIT = 0.3
 BRIGHTEST_DARK = 0.05
 LEAST_CONTRAST = 3.0
 
+# The flags that Chromium is started with. A high-contrast theme replaces most of a page's colors.
+THEMES = {"plain": "", "high-contrast": "--force-high-contrast"}
 
-def photograph():
+
+def find_chromium():
+    names = [os.environ.get("CHROME"), os.environ.get("CHROME_PATH")]
+    names += ["chrome-headless-shell", "chromium", "chromium-browser", "google-chrome"]
+    for name in filter(None, names):
+        if path := shutil.which(name):
+            return path
+    sys.exit("Chromium wasn't found. Put it on PATH, or set CHROME_PATH.")
+
+
+def run_in_theme(command, theme):
+    """A page test can't choose a theme, so stet is given a Chromium that starts in one."""
+    with tempfile.TemporaryDirectory() as folder:
+        starter = os.path.join(folder, "chromium")
+        with open(starter, "w") as file:
+            file.write(f'#!/bin/sh\nexec {shlex.quote(find_chromium())} {THEMES[theme]} "$@"\n')
+        os.chmod(starter, 0o700)
+        env = os.environ | {"CHROME": starter, "CHROME_PATH": starter}
+        return subprocess.run(command, capture_output=True, text=True, env=env)
+
+
+def photograph(scenes, theme):
     """Saves a picture of each scene, and returns the boxes of each one's windows."""
     lines = []
-    for name, off, last_step, windows in SCENES:
+    for name, off, last_step, windows in scenes:
         steps = ['tab = open_tab("/night/1")']
         steps += [f'tab.click("Switch {number}")' for number in off]
-        steps += [last_step, "wait(1s)", f'tab.screenshot("lights-{name}")']
+        steps += [last_step, "wait(1s)", f'tab.screenshot("lights-{theme}-{name}")']
         steps += [f'tab.bounding_boxes(css("{windows}")).map(b => [b.x, b.y, b.width, b.height])']
         lines.append("; ".join(steps))
 
     command = ["stet", "eval", "site/src/app.stet", "--json", "--for", "5m", *lines]
-    run = subprocess.run(command, capture_output=True, text=True)
+    run = run_in_theme(command, theme)
     try:
         played = json.loads(run.stdout)["lines"]
         return [json.loads(line["cases"][0]["results"][0]) for line in played]
@@ -104,14 +131,14 @@ def shades_in(picture, box):
     )
 
 
-def faults_in(scene, boxes):
+def faults_in(scene, theme, boxes):
     name, off, _, windows = scene
-    picture = read_png(f"tmp/screenshots/lights-{name}.png")
+    picture = read_png(f"tmp/screenshots/lights-{theme}-{name}.png")
     for i, (number, box) in enumerate(zip(WIRING, boxes, strict=True)):
         shades = shades_in(picture, box)
         glass = shades[len(shades) // 2]
         contrast = (shades[-1] + 0.05) / (shades[0] + 0.05)
-        window = f"{name}: window {i + 1}"
+        window = f"{theme}, {name}: window {i + 1}"
         if number in off and glass > BRIGHTEST_DARK:
             yield f"{window} is off, but glows with a luminance of {glass:.2f}"
         if number not in off and glass < DIMMEST_LIT:
@@ -121,8 +148,9 @@ def faults_in(scene, boxes):
 
 
 faults = []
-for scene, boxes in zip(SCENES, photograph(), strict=True):
-    faults += faults_in(scene, boxes)
+for theme, scenes in [("plain", SCENES), ("high-contrast", SCENES[:1])]:
+    for scene, boxes in zip(scenes, photograph(scenes, theme), strict=True):
+        faults += faults_in(scene, theme, boxes)
 if faults:
     sys.exit("\n".join(faults + ["The pictures are in tmp/screenshots."]))
 print(f"Every window looks as it should in {len(SCENES)} scenes.")

@@ -59,10 +59,10 @@ def run_in_theme(command, theme):
         return subprocess.run(command, capture_output=True, text=True, env=env)
 
 
-def photograph(scenes, theme):
+def photograph(theme):
     """Saves a picture of each scene, and returns the boxes of each one's windows."""
     lines = []
-    for name, off, last_step, windows in scenes:
+    for name, off, last_step, windows in SCENES:
         steps = ['tab = open_tab("/night/1")']
         steps += [f'tab.click("Switch {number}")' for number in off]
         steps += [last_step, "wait(1s)", f'tab.screenshot("lights-{theme}-{name}")']
@@ -148,9 +148,9 @@ def faults_in(scene, theme, boxes):
 
 
 faults = []
-for theme, scenes in [("plain", SCENES), ("high-contrast", SCENES[:1])]:
-    for scene, boxes in zip(scenes, photograph(scenes, theme), strict=True):
+for theme in THEMES:
+    for scene, boxes in zip(SCENES, photograph(theme), strict=True):
         faults += faults_in(scene, theme, boxes)
 if faults:
     sys.exit("\n".join(faults + ["The pictures are in tmp/screenshots."]))
-print(f"Every window looks as it should in {len(SCENES)} scenes.")
+print(f"Every window looks as it should in {len(SCENES)} scenes and {len(THEMES)} themes.")

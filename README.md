@@ -49,7 +49,7 @@ A made tower's darkest answer spells its message, no other answer ties with it, 
 - That the maker finds a wiring, which is tried on generated messages and on every night of 2027, and how it splits a message into words.
 - That games outlast a reload, a second tab and a damaged game beside them.
 - What the page says, and tells a screen reader. Page tests play the whole season, and compare one tower with a plain model under each of its settings and through random moves.
-- That dark windows look dark, lit ones look lit, and their letters can be read. test/lights.py checks that in pictures of the first tower, so it needs `--scripts`, Python 3.10 and Chromium.
+- That dark windows look dark, lit ones look lit, and their letters can be read, in a high-contrast theme too. test/lights.py checks that in pictures of the first tower, so it needs `--scripts`, Python 3.10 and Chromium.
 
 The other colors and the animation were only checked by hand.
 

@@ -60,6 +60,11 @@
   .passing { --size: 0.55 }
 }
 
+/* A high-contrast theme can make the sky white. */
+@media (forced-colors: active) {
+  .passing, .waiting { fill: CanvasText }
+}
+
 @media (prefers-reduced-motion: reduce) {
   .flock, .wing { animation: none }
   .circling { animation-play-state: paused }

@@ -56,7 +56,9 @@
   box-shadow: inset 1px 0 var(--stone-edge), inset -1px 0 var(--stone-edge);
 }
 
+/* Only its colors say whether a window is lit, so a high-contrast theme mustn't replace them. */
 .window {
+  forced-color-adjust: none;
   position: relative;
   display: grid;
   grid-template: 1fr / 1fr;

@@ -18,7 +18,9 @@
 
 .traced { box-shadow: 0 0 0 2px var(--wire) }
 
+/* A lever is drawn with backgrounds alone, which a high-contrast theme would remove. */
 .slot {
+  forced-color-adjust: none;
   display: block;
   height: clamp(2.4rem, 5.5svh, 3.1rem);
   padding: 2px;

@@ -1,5 +1,10 @@
 expect words_in("  Happy bird-day, friend!") == ["HAPPY", "BIRD", "DAY", "FRIEND"]
 
+test "a phone's quotes, dashes, dots and spaces aren't taken for parts of words" {
+  typed = each("“I love you”", "I love you…", "I love—you", "I\u{a0}love you", "I 'love' ‘you’")
+  expect words_in(typed) == ["I", "LOVE", "YOU"]
+}
+
 test "a message that can't be a tower is refused, with the reason" {
   expect hide(each("", " ?! ", "owl"), 0) fails Problem.too_short
   expect hide("a b c d e f g h", 0) fails Problem.too_long

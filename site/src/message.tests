@@ -1,8 +1,38 @@
+import unicode { Category }
+
 expect words_in("  Happy bird-day, friend!") == ["HAPPY", "BIRD", "DAY", "FRIEND"]
 
 test "a phone's quotes, dashes, dots and spaces aren't taken for parts of words" {
   typed = each("“I love you”", "I love you…", "I love—you", "I\u{a0}love you", "I 'love' ‘you’")
   expect words_in(typed) == ["I", "LOVE", "YOU"]
+}
+
+fn characters_of(kind: Category) -> List<Char> {
+  var found = List<Char>()
+  for code in 0..0x110000 {
+    if Char.of(u32(code)) is some(c) and unicode.category(c) == kind { found.push(c) }
+  }
+
+  found
+}
+
+test "every space, dash, bracket and quotation mark in Unicode is left out of a message" {
+  set_time_limit(120s)
+  kind: Category = each(
+    :space_separator, :dash_punctuation, :open_punctuation, :close_punctuation,
+    :initial_punctuation, :final_punctuation,
+  )
+
+  for mark in characters_of(kind) {
+    expect words_in("{mark}come{mark} {mark} home{mark}{mark}") == ["COME", "HOME"]
+    expect mark == '’' or words_in("come{mark}home") == ["COME", "HOME"]
+  }
+}
+
+// Leaving one of these out would hide a message that says something else.
+test "an apostrophe, a number or a symbol stays in the message, to be refused" {
+  kept = each("WE'RE", "WE’RE", "2", "&", "%", "❤")
+  expect hide("cats {kept} dogs", 0) fails Problem.unlisted([kept])
 }
 
 test "a message that can't be a tower is refused, with the reason" {

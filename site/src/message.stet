@@ -1,4 +1,5 @@
 // Turns what someone types into a tower that hides it.
+import unicode
 import ./maker
 import ./puzzle { Puzzle }
 import ./setting { all_on, max_switches }
@@ -14,12 +15,22 @@ pub table explain(problem: Problem) -> Text {
   :no_wiring         => "No wiring turned up for those words. Try again, or add a word."
 }
 
-const punctuation = ascii_set(`.,!?;:"()-`)
-
 // The words, in capitals and without their punctuation.
 pub fn words_in(text: Str) -> List<Text> {
-  spaced = text.bytes.map(byte => if punctuation.has(byte) { u8(' ') } else { byte })
-  spaced.utf8_lossy().upper_ascii().words().list().map(word => Text(word))
+  unicode.split_where(text, is_between_words)
+    .map(part => unicode.trim_where(part, is_apostrophe).upper_ascii())
+    .filter(word => not word.is_empty())
+}
+
+// It's a quotation mark at either end of a word. Inside one it stays, so that WE'RE isn't WERE.
+fn is_apostrophe(c: Char) -> Bool { c is '\'' | '’' }
+
+fn is_between_words(c: Char) -> Bool {
+  match unicode.category(c) {
+    :space_separator | :dash_punctuation | :open_punctuation | :close_punctuation => true
+    :initial_punctuation | :final_punctuation => not is_apostrophe(c)
+    else => c.is_space() or c is '.' | ',' | '!' | '?' | ';' | ':' | '"' | '…'
+  }
 }
 
 // A longer message gets more switches, and a longer word gets wider floors.

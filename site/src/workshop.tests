@@ -60,6 +60,17 @@ test "the message is still there after trying its tower" {
   expect tab.value(message_field) == "good night" and tab.value("Link to send") == link
 }
 
+test "a made tower, its message and its clue outlast a reload" {
+  tab = open_tab("/make")
+  tab.type(message_field, "good night")
+  tab.click("Wire the tower")
+  tab.type(clue_field, "Said at bedtime")
+  link = tab.value("Link to send")
+  tab.reload()
+  expect tab.value(message_field) == "good night" and tab.value(clue_field) == "Said at bedtime"
+  expect tab.value("Link to send") == link and tab.texts(css(".reading")) == ["GOOD", "NIGHT"]
+}
+
 test "a link that was sent before still opens its tower and its clue" {
   tab = open_tab("/tower?plan=P1L2A1X4N1T3-Q4B1R2A1N1D3&clue=Fry%20%26%20forbid")
   expect tab.texts(css(".reading")) == ["PLAXNT", "QBRAND"]

@@ -1,4 +1,5 @@
-import test_tabs { css, open_tab, role }
+import random
+import test_tabs { BrowserTab, css, open_tab, role }
 import ./helpers { small_plan }
 
 with test_tabs
@@ -69,6 +70,56 @@ test "a made tower, its message and its clue outlast a reload" {
   tab.reload()
   expect tab.value(message_field) == "good night" and tab.value(clue_field) == "Said at bedtime"
   expect tab.value("Link to send") == link and tab.texts(css(".reading")) == ["GOOD", "NIGHT"]
+}
+
+type Edit = write_message | wire | write_clue
+type Interruption = reload | reload_elsewhere | work_in_another_tab
+
+// The fields, the link among them, and each window's letter and switch.
+fn work_in(tab: BrowserTab) -> List<Text> {
+  var work = tab.texts(css(".window"))
+  work.push(tab.value(message_field))
+  if tab.count(css(".share")) == 1 {
+    work.append([tab.value(clue_field), tab.value("Link to send")])
+  }
+
+  work
+}
+
+fn interrupt(tab: BrowserTab, interruption: Interruption) {
+  match interruption {
+    :reload => tab.reload()
+    :reload_elsewhere => {
+      tab.click("Season")
+      tab.reload()
+      tab.back()
+    }
+    :work_in_another_tab => {
+      other = open_tab("/make")
+      other.type(message_field, "something else")
+      other.press_in(message_field, "enter")
+      other.close()
+    }
+  }
+}
+
+test "no interruption changes what's been made, finished or not" {
+  set_time_limit(120s)
+  interruption = each(Interruption.all)
+  messages = ["good night", "Come home, “owl”!", "hello Zork", ""]
+  var rng = random.new(each(0..3))
+  tab = open_tab("/make")
+  for turn in 0..10 {
+    match Edit.all[rng.below(Edit.all.size)] {
+      :write_message => tab.type(message_field, messages[rng.below(messages.size)])
+      :wire => tab.press_in(message_field, "enter")
+      :write_clue => if tab.count(css(".share")) == 1 { tab.type(clue_field, " Clue #{turn} ") }
+    }
+
+    before = work_in(tab)
+    interrupt(tab, interruption)
+    expect work_in(tab) == before
+  }
 }
 
 test "a link that was sent before still opens its tower and its clue" {

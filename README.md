@@ -28,7 +28,7 @@ Serve it at the top of a site, with index.html for every address that isn't a fi
 - No move lowers your best score. Your best is always a real answer, and is either the one that was saved or one that your switches have stood on.
 - You're credited with the birds of your best answer, and with none for an unsolved tower. The season's total is the sum of those.
 - A hint names a floor's word in the darkest answer, and goes to the highest floor where that's news. If you take hints until they run out, and follow them all, every bird gets through.
-- What's saved after a move is taken up again with that move made, and nothing else changed but a better best. No other tower's game is touched, and the page has no other way to write to storage.
+- What's saved after a move is taken up again with that move made, and nothing else changed but a better best. No other tower's game is touched. The page writes to storage only to make a move or to keep the workshop's draft.
 - The plan in a link reads back as the tower that it was made from, and no two towers have the same plan.
 
 ### Where the proofs stop
@@ -48,6 +48,7 @@ A made tower's darkest answer spells its message, no other answer ties with it, 
 - That the word list, the season's wiring, the towers of every night of 2027 and the form of a link don't change.
 - That the maker finds a wiring, which is tried on generated messages and on every night of 2027, and how it splits a message into words.
 - That games outlast a reload, a second tab and a damaged game beside them.
+- That the workshop's draft outlasts a reload, and that keeping it leaves the games alone.
 - What the page says, and tells a screen reader. Page tests play the whole season, and compare one tower with a plain model under each of its settings and through random moves.
 - That dark windows look dark, lit ones look lit, and their letters can be read, in a high-contrast theme too. test/lights.py checks that in pictures of the first tower, so it needs `--scripts`, Python 3.10 and Chromium.
 
@@ -62,6 +63,8 @@ The other colors and the animation were only checked by hand.
 - A change to the list can change a tower's darkest score, and a change to the list or the maker rewires the nightly towers. Links and the season keep their wiring, but a link can lose its answer, and a rewired night strands its saved games. So tests pin the list and the towers, and fail on any such change.
 - The way on to the next tower stays once a tower has been solved, even if you then spoil the answer. A tower's afterword shows only while the switches stand on its darkest answer.
 - A saved game that can't be read starts afresh, and the others are kept.
+- The workshop's message, clue and tower last as long as their tab does. Each tab has its own.
+- A message loses its spaces, dashes, brackets, quotation marks and . , ! ? ; : …. A number, any other symbol or an apostrophe inside a word gets it refused.
 - Any date's tower can be played from its address, even one that's still to come.
 
 ## The code
@@ -72,7 +75,7 @@ It's all in site/src. The files in the first two rows have no vars or views.
 |-|-|
 | The rules | words, setting, tower, puzzle, flock, game, saves |
 | Writing and making towers | plan, weave, maker, message, season, nightly, wiring |
-| The browser's storage and clipboard | progress, copying |
+| The browser's storage and clipboard | progress, draft, copying |
 | Screens | app, layout, city, tonight, workshop, play, help |
 | Their parts | stage, facade, switchboard, report, birds, scenery |
 

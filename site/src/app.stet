@@ -2,6 +2,7 @@
 import calls { CallError }
 import ./city
 import ./copying { BrowserCopier, Copier }
+import ./draft
 import ./layout { Layout, NotFound }
 import ./progress
 import ./tonight
@@ -9,7 +10,7 @@ import ./workshop
 
 with Copier = BrowserCopier {}
 
-// No screen can change what's saved, except by making a move.
-claim never uses Storage.set except [progress.make]
+// No screen can change what's saved, except by making a move or by keeping the workshop's draft.
+claim never uses Storage.set except [progress.make, draft.keep]
 
 view Elsewhere(_: CallError) at else in Layout { <NotFound/> }

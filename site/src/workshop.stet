@@ -3,6 +3,7 @@ import browser
 import icons { Icon }
 import router
 import ./copying { Copier }
+import ./draft { Draft }
 import ./facade { Facade }
 import ./game { Game }
 import ./layout { Layout, NotFound }
@@ -11,37 +12,43 @@ import ./plan
 import ./play { Play }
 import ./puzzle { Puzzle }
 import ./season { Night }
-import ./setting { Circuit }
+import ./setting { Circuit, Setting, thrown }
 import ./stage { Stage }
-
-const sample_text = "Happy bird day to you"
-const sample = message.hide(sample_text, 1).tower
 
 const longest_clue = 100
 
-// These are outside the view, so that they're still here after a visit to try the tower out.
-var text: Text = sample_text
-var clue = ""
-var preview = at_its_darkest(Puzzle.of(sample) else panic("the sample has no answer"))
-
-fn at_its_darkest(puzzle: Puzzle) -> Game { Game(puzzle, setting: puzzle.darkest) }
+fn puzzle_in(written: Str) -> Puzzle? { Puzzle.of(try plan.read(written)) }
 
 view Workshop() at "/make" in Layout {
   var traced: Circuit? = none
   var problem = ""
-  live made = @preview.puzzle
+  live written = draft.current.plan
+
+  // What's in storage may have been edited.
+  live made =
+    puzzle_in(@written) else Puzzle.of(draft.sample_tower) else panic("the sample has no answer")
+
+  // The preview stands on the darkest answer until its windows are pressed.
+  var tried: Setting? = none
+  live preview = Game(@made, setting: @tried else @made.darkest)
 
   // The link is withheld while the tower hides something other than what's in the field.
-  live is_current = message.words_in(@text) == @made.tower.readings(@made.darkest)
+  live is_current = message.words_in(draft.current.text) == @made.tower.readings(@made.darkest)
+
+  fn write(text: Str) {
+    @problem = ""
+    draft.keep(Draft { ..draft.current, text })
+  }
 
   fn wire() {
     @problem = ""
-    puzzle = message.hide(@text, Random.below(1 << 30)) catch reason {
+    puzzle = message.hide(draft.current.text, Random.below(1 << 30)) catch reason {
       @problem = message.explain(reason)
       return
     }
 
-    @preview = at_its_darkest(puzzle)
+    draft.keep(Draft { ..draft.current, plan: plan.write(puzzle.tower) })
+    @tried = none
   }
 
   <title>"Make a tower · Lights Out for Migration"</title>
@@ -52,13 +59,17 @@ view Workshop() at "/make" in Layout {
       <p>"Your words become the darkest answer. Your friend starts with every light on."</p>
     }
     view tower() {
-      <Facade game={@preview} traced={edit @traced} on.throw={@preview.throw(value)}/>
+      <Facade
+        game={@preview}
+        traced={edit @traced}
+        on.throw={@tried = thrown(@preview.setting, value)}
+      />
     }
     view controls() {
       <form on.submit={wire()}>
         <label>
           "Message, of two to seven words"
-          <input autocomplete="off" value={edit @text} on.input={@problem = ""}/>
+          <input autocomplete="off" value={draft.current.text} on.input={write(value)}/>
         </label>
         if not @problem.is_empty() { <p class="problem" role="alert">{@problem}</p> }
         <button class.primary={not @is_current}>
@@ -72,7 +83,7 @@ view Workshop() at "/make" in Layout {
 }
 
 view Share(puzzle: Puzzle) {
-  live address: Href = "/tower?plan={plan.write(puzzle.tower)}&clue={@clue.trim()}"
+  live address: Href = "/tower?plan={plan.write(puzzle.tower)}&clue={draft.current.clue.trim()}"
   live link = "{window.origin}{@address}"
   var copied: Text? = none
   var is_refused = false
@@ -88,7 +99,12 @@ view Share(puzzle: Puzzle) {
   <div class="share">
     <label>
       "Clue, if you’d like to give one"
-      <input autocomplete="off" maxlength={longest_clue} value={edit @clue}/>
+      <input
+        autocomplete="off"
+        maxlength={longest_clue}
+        value={draft.current.clue}
+        on.input={draft.keep(Draft { ..draft.current, clue: value })}
+      />
     </label>
     <label>"Link to send" <input readonly value={@link}/></label>
     <div class="buttons">
@@ -109,7 +125,7 @@ view Share(puzzle: Puzzle) {
 view SharedTower() at "/tower" in Layout {
   live written = router.query("plan") else ""
   live given_clue = router.query("clue") else ""
-  live found = if plan.read(@written) is some(tower) { Puzzle.of(tower) } else { none }
+  live found = puzzle_in(@written)
 
   if @found is some(puzzle) {
     night = Night {

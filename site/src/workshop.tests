@@ -122,6 +122,45 @@ test "no interruption changes what's been made, finished or not" {
   }
 }
 
+test "a kept tower that's been damaged gives way to the sample, and the words are spared" {
+  tab = open_tab("/make")
+  damaged = each("", "Q1X2-Z1J2")
+  tab.store(:tab, "draft", "\{\"text\":\"good night\",\"clue\":\"Bed\",\"plan\":\"{damaged}\"}")
+  tab.reload()
+  expect tab.texts(css(".reading"))[0] == "HAPPY" and not tab.is_visible("Copy the link")
+  tab.click("Wire the tower")
+  expect tab.texts(css(".reading")) == ["GOOD", "NIGHT"] and tab.value(clue_field) == "Bed"
+}
+
+test "a tower can be made when nothing can be saved" {
+  tab = open_tab("/make")
+  tab.set_storage_full(true)
+  tab.type(message_field, "good night")
+  tab.click("Wire the tower")
+  tab.type(clue_field, "Bed")
+  expect tab.texts(css(".reading")) == ["GOOD", "NIGHT"]
+  expect tab.value(message_field) == "good night" and tab.value("Link to send").ends_with("=Bed")
+}
+
+test "making a tower leaves the saved games alone, and nothing lasting on the device" {
+  tab = open_tab("/")
+  tab.click("Switch 2")
+  games = tab.stored(:local, "games")
+  tab.visit("/make")
+  tab.type(message_field, "good night")
+  tab.click("Wire the tower")
+  expect tab.stored_keys(:local) == ["games"] and tab.stored(:local, "games") == games
+  tab.close()
+  expect open_tab("/make").value(message_field) == "Happy bird day to you"
+}
+
+test "a newly wired tower is shown at its darkest, whatever was pressed on the last one" {
+  tab = open_tab("/make")
+  tab.click(css(".floor:nth-child(1) .window:nth-child(1)"))
+  tab.click("Wire it differently")
+  expect tab.texts(css(".reading")) == ["HAPPY", "BIRD", "DAY", "TO", "YOU"]
+}
+
 test "a link that was sent before still opens its tower and its clue" {
   tab = open_tab("/tower?plan=P1L2A1X4N1T3-Q4B1R2A1N1D3&clue=Fry%20%26%20forbid")
   expect tab.texts(css(".reading")) == ["PLAXNT", "QBRAND"]

@@ -22,6 +22,7 @@ Serve it at the top of a site, with index.html for every address that isn't a fi
 - Every window is on exactly one circuit. A tower has at most twelve switches, and each one reaches at least two floors. A tower that keeps these rules, with two to seven equal floors of up to nine windows, is never refused as malformed.
 - Throwing a switch changes its own circuit and no other.
 - A floor reads as its lit letters from left to right. The score is the number of dark windows in the whole tower.
+- The lookup finds every word in the list, and nothing else.
 - A setting is accepted if and only if every floor spells a listed word, whether or not anyone planned it.
 - Some accepted setting has the darkest possible score, and none has a darker one. A tower is refused as unsolvable only if no setting solves it. The count of answers counts each one once.
 - The birds that get through are the score's share of the darkest possible, rounded down. So of two answers, the darker lets more through, and all 100 get through just when the answer is as dark as possible.
@@ -33,7 +34,7 @@ Serve it at the top of a site, with index.html for every address that isn't a fi
 
 ### Where the proofs stop
 
-- "Listed" means that the lookup finds the word. The lookup and the list itself are only tested.
+- What's in the list is only tested.
 - The proofs of saving are about the games once they've been read. Turning them into JSON and back, and keeping them in the browser, are only tested. Someone who edits their own storage can give themselves any real answer as a best, and if two tabs save within a few milliseconds, one move can be lost.
 - Putting a plan in an address, and getting it out again, is only tested.
 - No proof says what a view draws, or which move a button makes.
@@ -44,7 +45,6 @@ A made tower's darkest answer spells its message, no other answer ties with it, 
 
 ### Only tested
 
-- That the lookup finds each word in the list, and none of the near misses that were tried.
 - That the word list, the season's wiring, the towers of every night of 2027 and the form of a link don't change.
 - That the maker finds a wiring, which is tried on generated messages and on every night of 2027, and how it splits a message into words.
 - That games outlast a reload, a second tab and a damaged game beside them.

@@ -28,7 +28,7 @@ Serve it at the top of a site, with index.html for every address that isn't a fi
 - The birds that get through are the score's share of the darkest possible, rounded down. So of two answers, the darker lets more through, and all 100 get through just when the answer is as dark as possible.
 - No move lowers your best score. Your best is always a real answer, and is either the one that was saved or one that your switches have stood on.
 - You're credited with the birds of your best answer, and with none for an unsolved tower. The season's total is the sum of those.
-- A hint names a floor's word in the darkest answer, and goes to the highest floor where that's news. If you take hints until they run out, and follow them all, every bird gets through.
+- A hint names a floor's word in the darkest answer, and goes to the highest floor where that's news. Whenever each hinted floor spells its word, either every bird gets through or there's another hint to take.
 - What's saved after a move is taken up again with that move made, and nothing else changed but a better best. No other tower's game is touched. The page writes to storage only to make a move or to keep the workshop's draft.
 - The plan in a link reads back as the tower that it was made from, and no two towers have the same plan.
 

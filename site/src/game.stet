@@ -195,7 +195,7 @@ spec fn Game.is_news(self, row: Int) -> Bool {
     and floor.reading(@setting) != floor.reading(@puzzle.darkest)
 }
 
-// Hints never mislead, or run out too soon. Whoever follows them all gets every bird through.
+// Whoever has followed every hint, and still has none left to take, gets every bird through.
 pub proof fn hints_lead_to_the_darkest(game: Game) {
   require game.next_hint() is none
   require every row, floor in game.puzzle.tower.floors {

@@ -116,6 +116,16 @@ test "each hint names one floor's darkest word, which stays until the floor spel
   expect tab.count(css(".hint")) == 0
 }
 
+test "there are more hints for someone who spoils other floors in following the first ones" {
+  tab = open_tab("/night/2")
+  for key in ["2", "4", "h", "h"] { tab.press(key) }
+  expect tab.texts(css(".hint")) == ["try OWN", "try NIGHT"] and tab.is_disabled("Hint")
+  for key in ["4", "5"] { tab.press(key) }
+  expect tab.texts(css(".reading")) == ["VOWELS", "OWN", "THEN", "NIGHT"]
+  for _ in 0..2 { tab.click("Hint") }
+  expect tab.texts(css(".hint")) == ["try OWLS", "try THE"]
+}
+
 test "the top row of keys throws the switches, and H and R work the buttons" {
   tab = open_tab("/night/12")
   for key in ["1", "9", "0", "-", "=", "h"] { tab.press(key) }

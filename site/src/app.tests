@@ -49,6 +49,37 @@ test "a lever is up while its circuit is on, and down while it's off" {
   expect levers[1].y > levers[0].y + levers[0].height / 2.0 and levers[2].y == levers[0].y
 }
 
+// A test is shown the end of an animation, and not its course.
+test "the birds that get through fly off past the tower, and the rest stay by its roof" {
+  (width, height) = each((390, 750), (1280, 800))
+  tab = open_tab("/night/1")
+  tab.resize(width, height)
+  tab.press("2")
+  floors = tab.bounding_box(css(".floors"))
+  (passing, circling) =
+    (tab.bounding_boxes(css(".passing .bird")), tab.bounding_boxes(css(".circling")))
+  expect passing.size == 30 and passing.all(bird => bird.x > F64(width))
+  expect circling.size == 70
+  for bird in circling {
+    expect floors.x - floors.width / 2.0 < bird.x < floors.x + 1.5 * floors.width
+    expect 0.0 < bird.y < floors.y + floors.height
+  }
+}
+
+test "with reduced motion, the flock is seen standing in the sky" {
+  (width, height) = each((390, 750), (1280, 800))
+  tab = open_tab("/night/1")
+  tab.resize(width, height)
+  tab.set_reduced_motion(true)
+  tab.press("2")
+  roof = tab.bounding_box(css(".floors")).y
+  birds = tab.bounding_boxes(css(".passing .bird"))
+  expect birds.size == 30 and birds.all(bird => 0.0 < bird.x < F64(width) and bird.y > 0.0)
+
+  // The lowest ones are behind the tower.
+  expect birds.count(bird => bird.y < roof) >= 15
+}
+
 test "on a phone, the result is shown by the tower as well" {
   tab = open_tab("/")
   tab.resize(390, 700)

@@ -80,6 +80,15 @@ test "with reduced motion, the flock is seen standing in the sky" {
   expect birds.count(bird => bird.y < roof) >= 15
 }
 
+test "with reduced motion, the flock doesn't stand on a phone's clue" {
+  tab = open_tab("/night/1")
+  tab.resize(390, 750)
+  tab.set_reduced_motion(true)
+  tab.press("2")
+  clue = tab.bounding_box(css(".clue"))
+  expect tab.bounding_boxes(css(".bird")).count(bird => bird.overlaps(clue)) == 0
+}
+
 test "on a phone, the result is shown by the tower as well" {
   tab = open_tab("/")
   tab.resize(390, 700)

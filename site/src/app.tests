@@ -1,24 +1,29 @@
-import test_tabs { css, open_tab }
+import test_tabs { BrowserTab, css, open_tab }
+import ./puzzle { answers }
 import ./season
-import ./setting { is_on }
+import ./setting { Setting, is_on }
 
 with test_tabs
 
+const window_sizes = [(340, 640), (390, 1100), (900, 560), (1280, 680)]
+
+// It starts with every light on. Keys are used because a click may scroll the page.
+fn throw_to(tab: BrowserTab, setting: Setting) {
+  for circuit, key in ["1", "2", "3", "4", "5", "6", "7", "8", "9", "0", "-", "="] {
+    if not is_on(setting, circuit) { tab.press(key) }
+  }
+}
+
 test "the largest tower and its words fit the window, and stay still as it's solved" {
   set_time_limit(120s)
-  (width, height) = each((340, 640), (390, 1100), (900, 560), (1280, 680))
+  (width, height) = each(window_sizes)
   tab = open_tab("/night/12")
   tab.resize(width, height)
   expect tab.bounding_box(css(".floors")).x >= 0.0
   for box in tab.bounding_boxes(css(".reading")) { expect box.x + box.width <= F64(width) }
 
-  // Keys are used because a click may scroll the page.
-  darkest = season.nights()[11].puzzle.darkest
   before = [tab.bounding_box(css(".floors")), tab.bounding_box(css(".switchboard"))]
-  for circuit, key in ["1", "2", "3", "4", "5", "6", "7", "8", "9", "0", "-", "="] {
-    if not is_on(darkest, circuit) { tab.press(key) }
-  }
-
+  throw_to(tab, season.nights()[11].puzzle.darkest)
   expect tab.texts(css(".report h2")) == ["All 100 birds got through"]
   expect [tab.bounding_box(css(".floors")), tab.bounding_box(css(".switchboard"))] == before
 }
@@ -87,6 +92,34 @@ test "with reduced motion, the flock doesn't stand on a phone's clue" {
   tab.press("2")
   clue = tab.bounding_box(css(".clue"))
   expect tab.bounding_boxes(css(".bird")).count(bird => bird.overlaps(clue)) == 0
+}
+
+test "with reduced motion, no bird stands behind any words" {
+  set_time_limit(120s)
+  tab = open_tab("/make")
+  tab.set_reduced_motion(true)
+  expect_words_clear(tab)
+  for number in [1, 12] {
+    tab.visit("/night/{number}")
+    expect_words_clear(tab)
+    tower = season.nights()[number - 1].puzzle.tower
+    by_score = answers(tower).sorted_by(answer => tower.darkness(answer))
+    for answer in [by_score[0], by_score[by_score.size - 1]] {
+      tab.press("r")
+      throw_to(tab, answer)
+      expect_words_clear(tab)
+    }
+  }
+}
+
+fn expect_words_clear(tab: BrowserTab) {
+  for (width, height) in window_sizes {
+    tab.resize(width, height)
+    birds = tab.bounding_boxes(css(".bird"))
+    for words in tab.bounding_boxes(css(".bar a, .brief > *, .reading")) {
+      expect birds.count(bird => bird.overlaps(words)) == 0
+    }
+  }
 }
 
 test "on a phone, the result is shown by the tower as well" {

@@ -51,7 +51,7 @@ A made tower's darkest answer spells its message, no other answer ties with it, 
 - That the workshop's draft outlasts a reload, and that keeping it leaves the games alone.
 - What the page says, and tells a screen reader. Page tests play the whole season, and compare one tower with a plain model under each of its settings and through random moves.
 - That dark windows look dark, lit ones look lit, and their letters can be read, in a high-contrast theme too. test/lights.py checks that in pictures of the first tower, so it needs `--scripts`, Python 3.10 and Chromium.
-- That the birds which get through end up past the tower, and that the rest stay by its roof.
+- That the birds which get through end up past the tower, and that the rest stay by its roof. With reduced motion they stand still, clear of any words.
 
 The other colors, and the course of the birds' flight, were only checked by hand.
 

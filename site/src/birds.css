@@ -65,8 +65,23 @@
   .passing, .waiting { fill: CanvasText }
 }
 
+/* Birds that stand still would hide any words in front of them, so they keep close to the crown. */
 @media (prefers-reduced-motion: reduce) {
   .flock, .wing { animation: none }
-  .circling { animation-play-state: paused }
-  .passing { animation: none; transform: translate(35vw, calc(var(--cell) * -1.5)) scale(0.5) }
+
+  .circling {
+    --radius: calc(var(--cell) * var(--columns) * (0.2 + var(--reach) * 0.25));
+    --lift: calc(var(--cell) * (-0.2 - var(--height) * 0.5));
+    animation-play-state: paused;
+  }
+
+  /* The highest bird is 210 pixels above the origin, and is put just above the mast. */
+  .passing {
+    --width: calc(var(--cell) * var(--columns));
+    animation: none;
+    transform:
+      translate(calc(var(--width) * 0.45), calc(var(--width) * -0.2 - 0.75rem))
+      scale(calc(var(--size) * 0.5))
+      translateY(210px);
+  }
 }

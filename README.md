@@ -15,6 +15,13 @@ Press a switch or a window to throw its circuit, or point at one to trace its ca
 
 Serve it at the top of a site, with index.html for every address that isn't a file. It's written in Stet, whose pages are experimental, and it has been tried only in Chromium.
 
+## Questions for the owner
+
+1. **Should saved games move to safer storage?** A browser that's killed loses its last few seconds of moves, and may lose up to a minute. If two tabs save within a few milliseconds, one move is lost, even on a different tower. Either can cost a new best. A record for each tower would outlast a crash and keep towers apart, but every player's games would have to be moved, and an older version of the page wouldn't see later progress.
+2. **Should a link that's been cut short always be refused?** Most are. But one that's cut just at the end of a floor can open as a shorter tower, so that LET THEM PASS becomes LET THEM. A checksum in new links would catch that, and make them a little longer.
+3. **Is the word list final?** It lacks OK, MONDAY and COLOUR, for example. Adding one word rewires about five nights a year and can beat a link's message, so tests refuse any change. For the list to grow, links and dates would have to say which edition they use.
+4. **Should the workshop's draft outlast its tab?** It doesn't, so a tower is lost if its tab is closed before the link is copied. If it were kept on the device, the next person to use it would see the message.
+
 ## The rules that it keeps
 
 ### Proved, for every tower and every setting
@@ -35,7 +42,7 @@ Serve it at the top of a site, with index.html for every address that isn't a fi
 ### Where the proofs stop
 
 - What's in the list is only tested.
-- The proofs of saving are about the games once they've been read. Turning them into JSON and back, and keeping them in the browser, are only tested. Someone who edits their own storage can give themselves any real answer as a best, and if two tabs save within a few milliseconds, one move can be lost.
+- The proofs of saving are about the games once they've been read. Turning them into JSON and back, making the move on the newest ones, and keeping them in the browser, are only tested. Someone who edits their own storage can give themselves any real answer as a best.
 - Putting a plan in an address, and getting it out again, is only tested.
 - No proof says what a view draws, or which move a button makes.
 

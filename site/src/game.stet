@@ -155,6 +155,11 @@ pub fn total_birds(games: [Game]) -> Int {
   // The page says that the city is as dark as it can be just when it is.
   claim (result == games.size * flock.size) == every game in games { game.has_found_darkest() }
 
+  prove every game in games {
+    0 <= (game.best_birds() else 0) <= flock.size
+      and ((game.best_birds() else 0) == flock.size) == game.has_found_darkest()
+  }
+
   games.sum(game => game.best_birds() else 0)
 }
 

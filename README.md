@@ -15,13 +15,6 @@ Press a switch or a window to throw its circuit, or point at one to trace its ca
 
 Serve it at the top of a site, with index.html for every address that isn't a file. It's written in Stet, whose pages are experimental, and it has been tried only in Chromium.
 
-## Questions for the owner
-
-1. **Should saved games move to safer storage?** A browser that's killed loses its last few seconds of moves, and may lose up to a minute. If two tabs save within a few milliseconds, one move is lost, even on a different tower. Either can cost a new best. A record for each tower would outlast a crash and keep towers apart, but every player's games would have to be moved, and an older version of the page wouldn't see later progress.
-2. **Should a link that's been cut short always be refused?** Most are. But one that's cut just at the end of a floor can open as a shorter tower, so that LET THEM PASS becomes LET THEM. A checksum in new links would catch that, and make them a little longer.
-3. **Is the word list final?** It lacks OK, MONDAY and COLOUR, for example. Adding one word rewires about five nights a year and can beat a link's message, so tests refuse any change. For the list to grow, links and dates would have to say which edition they use.
-4. **Should the workshop's draft outlast its tab?** It doesn't, so a tower is lost if its tab is closed before the link is copied. If it were kept on the device, the next person to use it would see the message.
-
 ## The rules that it keeps
 
 ### Proved, for every tower and every setting
@@ -71,7 +64,8 @@ The other colors, and the course of the birds' flight, were only checked by hand
 - A change to the list can change a tower's darkest score, and a change to the list or the maker rewires the nightly towers. Links and the season keep their wiring, but a link can lose its answer, and a rewired night strands its saved games. So tests pin the list and the towers, and fail on any such change.
 - The way on to the next tower stays once a tower has been solved, even if you then spoil the answer. A tower's afterword shows only while the switches stand on its darkest answer.
 - A saved game that can't be read starts afresh, and the others are kept.
-- The workshop's message, clue and tower last as long as their tab does. Each tab has its own.
+- A browser that's killed loses its last few seconds of moves, and may lose up to a minute. If two tabs save within a few milliseconds, one move is lost, even on a different tower. Either can cost a new best.
+- The workshop's message, clue and tower last as long as their tab does, so that the device's next user doesn't see them. Each tab has its own, and a tower is lost if its tab is closed before the link is copied.
 - A message loses its spaces, dashes, brackets, quotation marks and . , ! ? ; : …. A number, any other symbol or an apostrophe inside a word gets it refused.
 - Any date's tower can be played from its address, even one that's still to come.
 

@@ -1,3 +1,4 @@
+import json
 import random
 import test_tabs { BrowserTab, css, open_tab, role }
 import ./helpers { small_plan }
@@ -159,6 +160,26 @@ test "a newly wired tower is shown at its darkest, whatever was pressed on the l
   tab.click(css(".floor:nth-child(1) .window:nth-child(1)"))
   tab.click("Wire it differently")
   expect tab.texts(css(".reading")) == ["HAPPY", "BIRD", "DAY", "TO", "YOU"]
+}
+
+const no_tower = "There’s no tower at this address"
+const let_them_pass = "W4A5L3L5E2T1L6-A5N4T3T6H2E2M1-I6B5Y4P2A3S3S1"
+
+// A wiring is random, so a particular one has to be put in the draft.
+fn workshop_with(text: Str, written: Str, clue: Str = "") -> BrowserTab {
+  tab = open_tab("/make")
+  tab.store(:tab, "draft", json.encode(Draft { text, clue, plan: written }))
+  tab.reload()
+  tab
+}
+
+// The link, less the name of the site.
+fn address_in(tab: BrowserTab) -> Text { "/" + tab.value("Link to send").split_n('/', 4)[3] }
+
+test "a link that's cut at the end of a floor is refused" {
+  address = address_in(workshop_with("Let them pass", let_them_pass))
+  friend = open_tab(address.cut_last('-').0, browser: "friend")
+  expect friend.texts(css("h1")) == [no_tower]
 }
 
 test "a link that was sent before still opens its tower and its clue" {

@@ -7,6 +7,7 @@ import ./draft { Draft }
 import ./facade { Facade }
 import ./game { Game }
 import ./layout { Layout, NotFound }
+import ./link
 import ./message
 import ./plan
 import ./play { Play }
@@ -14,10 +15,11 @@ import ./puzzle { Puzzle }
 import ./season { Night }
 import ./setting { Circuit, Setting, thrown }
 import ./stage { Stage }
+import ./tower { Tower }
 
 const longest_clue = 100
 
-fn puzzle_in(written: Str) -> Puzzle? { Puzzle.of(try plan.read(written)) }
+fn puzzle_of(found: Tower?) -> Puzzle? { Puzzle.of(try found) }
 
 view Workshop() at "/make" in Layout {
   var traced: Circuit? = none
@@ -25,8 +27,9 @@ view Workshop() at "/make" in Layout {
   live written = draft.current.plan
 
   // What's in storage may have been edited.
-  live made =
-    puzzle_in(@written) else Puzzle.of(draft.sample_tower) else panic("the sample has no answer")
+  live made = puzzle_of(plan.read(@written))
+    else Puzzle.of(draft.sample_tower)
+    else panic("the sample has no answer")
 
   // The preview stands on the darkest answer until its windows are pressed.
   var tried: Setting? = none
@@ -83,15 +86,15 @@ view Workshop() at "/make" in Layout {
 }
 
 view Share(puzzle: Puzzle) {
-  live address: Href = "/tower?plan={plan.write(puzzle.tower)}&clue={draft.current.clue.trim()}"
-  live link = "{window.origin}{@address}"
+  live address: Href = "/tower?plan={link.write(puzzle.tower)}&clue={draft.current.clue.trim()}"
+  live url = "{window.origin}{@address}"
   var copied: Text? = none
   var is_refused = false
 
   action copy_link() {
     skip if running
 
-    wanted = @link
+    wanted = @url
     @is_refused = (await Copier.copy_text(wanted)) is not :copied
     @copied = if @is_refused { none } else { wanted }
   }
@@ -106,10 +109,10 @@ view Share(puzzle: Puzzle) {
         on.input={draft.keep(Draft { ..draft.current, clue: value })}
       />
     </label>
-    <label>"Link to send" <input readonly value={@link}/></label>
+    <label>"Link to send" <input readonly value={@url}/></label>
     <div class="buttons">
       <button class="primary" on.click={copy_link()}>
-        if @copied == @link { "Copied" } else { "Copy the link" }
+        if @copied == @url { "Copied" } else { "Copy the link" }
       </button>
       <a class="button" href={@address}>"Try it yourself"</a>
     </div>
@@ -125,7 +128,7 @@ view Share(puzzle: Puzzle) {
 view SharedTower() at "/tower" in Layout {
   live written = router.query("plan") else ""
   live given_clue = router.query("clue") else ""
-  live found = puzzle_in(@written)
+  live found = puzzle_of(link.read(@written))
 
   if @found is some(puzzle) {
     night = Night {

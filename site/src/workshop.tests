@@ -1,6 +1,6 @@
 import json
 import random
-import test_tabs { BrowserTab, css, open_tab, role }
+import test_tabs { BrowserTab, css, open_blank_tab, open_tab, role }
 import ./helpers { small_plan }
 
 with test_tabs
@@ -180,6 +180,33 @@ test "a link that's cut at the end of a floor is refused" {
   address = address_in(workshop_with("Let them pass", let_them_pass))
   friend = open_tab(address.cut_last('-').0, browser: "friend")
   expect friend.texts(css("h1")) == [no_tower]
+}
+
+// This one is as large as a tower can be. Less its last digit, it's another tower with an answer.
+const count_them = "R8E8C3O9U5N6T11S8R1-T5H9E3M4A10T10D12E7R2-A4A1S6E10Q2U7E2L7S10"
+  + "-T4C10H11E3U12E2F1R7Y9-C3R9O5C8U8S6E8S11E12-W8R8I8R12T6H11E5E1C1-M4N2O5T10I7O3N9S2I12"
+
+test "a link that's cut at any character opens the whole tower or none" {
+  set_time_limit(120s)
+  (text, written, clue) = each(
+    ("Let them pass", let_them_pass, "Be kind"),
+    ("Count them as they cross the moon", count_them, "½ é"),
+  )
+
+  maker = workshop_with(text, written, clue: clue)
+  (address, windows) = (address_in(maker), maker.texts(css(".window")))
+  friend = open_blank_tab(browser: "friend")
+
+  // A lone slash is the site's front page.
+  for size in 2..=address.size {
+    received = address.first_bytes(size)
+    friend.visit(received)
+    if friend.texts(css("h1")) == [no_tower] {
+      expect not received.contains("&")
+    } else {
+      expect friend.texts(css(".window")) == windows
+    }
+  }
 }
 
 test "a link that was sent before still opens its tower and its clue" {

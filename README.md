@@ -30,13 +30,13 @@ Serve it at the top of a site, with index.html for every address that isn't a fi
 - You're credited with the birds of your best answer, and with none for an unsolved tower. The season's total is the sum of those.
 - A hint names a floor's word in the darkest answer, and goes to the highest floor where that's news. Whenever each hinted floor spells its word, either every bird gets through or there's another hint to take.
 - What's saved after a move is taken up again with that move made, and nothing else changed but a better best. No other tower's game is touched. The page writes to storage only to make a move or to keep the workshop's draft.
-- The plan in a link reads back as the tower that it was made from, and no two towers have the same plan.
+- The plan in a link from the workshop reads back as the tower that it was made from, and is refused if it's been cut short at any character. A whole plan in the older form reads back too, and no two towers have the same plan.
 
 ### Where the proofs stop
 
 - What's in the list is only tested.
 - The proofs of saving are about the games once they've been read. Turning them into JSON and back, making the move on the newest ones, and keeping them in the browser, are only tested. Someone who edits their own storage can give themselves any real answer as a best.
-- Putting a plan in an address, and getting it out again, is only tested.
+- Putting a plan in an address, and getting it out again, is only tested. The tests cut two links at every character, and check that a tower has one saved game by either form of link.
 - No proof says what a view draws, or which move a button makes.
 
 ### Checked on every call
@@ -66,6 +66,8 @@ The other colors, and the course of the birds' flight, were only checked by hand
 - A saved game that can't be read starts afresh, and the others are kept.
 - A browser that's killed loses its last few seconds of moves, and may lose up to a minute. If two tabs save within a few milliseconds, one move is lost, even on a different tower. Either can cost a new best.
 - The workshop's message, clue and tower last as long as their tab does, so that the device's next user doesn't see them. Each tab has its own, and a tower is lost if its tab is closed before the link is copied.
+- A link from the workshop has its plan between an `a` and a `z`, as in `/tower?plan=aP1L2A1X4N1T3-Q4B1R2A1N1D3z&clue=`. Cut before the `z`, it's refused like any bad address. Cut after it, it opens the whole tower with what's left of the clue. Cut right back to the site's name, it's the front page, which leads to the season.
+- A link in the older form, with a bare plan, still opens. Nothing can tell that one of those was cut, so it may open as another tower.
 - A message loses its spaces, dashes, brackets, quotation marks and . , ! ? ; : …. A number, any other symbol or an apostrophe inside a word gets it refused.
 - Any date's tower can be played from its address, even one that's still to come.
 
@@ -76,7 +78,7 @@ It's all in site/src. The files in the first two rows have no vars or views.
 | Job | Files |
 |-|-|
 | The rules | words, setting, tower, puzzle, flock, game, saves |
-| Writing and making towers | plan, weave, maker, message, season, nightly, wiring |
+| Writing and making towers | plan, link, weave, maker, message, season, nightly, wiring |
 | The browser's storage and clipboard | progress, draft, copying |
 | Screens | app, layout, city, tonight, workshop, play, help |
 | Their parts | stage, facade, switchboard, report, birds, scenery |

@@ -32,11 +32,15 @@ pub proof fn plans_differ(one: Tower, other: Tower) {
 pub fn write(tower: Tower) -> Text {
   claim is_plan_of(result.parts('-'), tower.floors)
 
+  // These two are kept for marking a plan's ends in a link.
+  claim not result.has('a') and not result.has('z')
+
   tower.floors.map(floor => write_floor(floor)).join("-")
 }
 
 fn write_floor(floor: Floor) -> Text {
   claim result.bytes == floor_text(floor.windows) and not result.has('-')
+  claim not result.has('a') and not result.has('z')
 
   floor.windows.map(window => "{Char(window.letter)}{window.circuit + 1}").join("")
 }
@@ -46,6 +50,8 @@ pub fn read(plan: Str) -> Tower? {
   claim every tower: Tower {
     if is_plan_of(plan.parts('-'), tower.floors) { result == tower }
   }
+
+  claim if plan.is_empty() { result is none }
 
   var floors = List<Floor>(), switch_count = 0
   for part in plan.split('-') {

@@ -209,6 +209,38 @@ test "a link that's cut at any character opens the whole tower or none" {
   }
 }
 
+test "a link keeps its form, and opens its tower with as much of the clue as is left" {
+  maker = workshop_with("Let them pass", let_them_pass, clue: "Be kind")
+  address = address_in(maker)
+  expect address == "/tower?plan=a{let_them_pass}z&clue=Be%20kind"
+  (lost, clue) = each((0, "Be kind"), (2, "Be ki"))
+  friend = open_tab(address.first_bytes(address.size - lost), browser: "friend")
+  expect friend.texts(css(".reading")) == ["WALLETL", "ANTTHEM", "IBYPASS"]
+  expect friend.texts(css(".clue")) == ["Clue to the darkest answer: {clue}"]
+}
+
+test "a link with a bare plan can be played to its darkest answer" {
+  tab = open_tab("/tower?plan={let_them_pass}&clue=")
+  expect tab.texts(css(".score dd")) == ["0", "—", "10"]
+  tab.click("Switch 6")
+  expect tab.texts(css(".reading")) == ["WALLET", "ANTHEM", "BYPASS"]
+  expect tab.is_visible("30 of 100 birds got through")
+  for number in [4, 5] { tab.click("Switch {number}") }
+  expect tab.texts(css(".reading")) == ["LET", "THEM", "PASS"]
+  expect tab.is_visible("All 100 birds got through")
+}
+
+test "a tower has the same saved game by either form of link" {
+  tab = workshop_with("Let them pass", let_them_pass)
+  (marked, bare) = (address_in(tab), "/tower?plan={let_them_pass}&clue=")
+  (first, second) = each((marked, bare), (bare, marked))
+  tab.visit(first)
+  for number in [4, 5, 6] { tab.click("Switch {number}") }
+  tab.visit(second)
+  expect tab.texts(css("[aria-checked=false]")) == ["4", "5", "6"]
+  expect tab.texts(css(".score dd")) == ["10", "10", "10"]
+}
+
 test "a link that was sent before still opens its tower and its clue" {
   tab = open_tab("/tower?plan=P1L2A1X4N1T3-Q4B1R2A1N1D3&clue=Fry%20%26%20forbid")
   expect tab.texts(css(".reading")) == ["PLAXNT", "QBRAND"]
@@ -236,7 +268,7 @@ test "either of two answers that tie saves the flock, and is quoted in its own w
 
 test "a link that's damaged, or whose tower has no answer, says so" {
   tab = open_tab("/tower" + each("", "?plan=", "?plan=P1L2A1X4N1T3-Q4B1", "?plan=Q1X2-Z1J2"))
-  expect tab.is_visible("There’s no tower at this address")
+  expect tab.is_visible(no_tower)
 }
 
 test "a message that's too short or too long is refused in words" {

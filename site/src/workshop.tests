@@ -279,6 +279,19 @@ test "a message that's too short or too long is refused in words" {
   expect tab.has_text(role(:alert), reason)
 }
 
+test "each refused word is named once, with the first reason that fits it" {
+  tab = open_tab("/make")
+  (typed, reasons) = each(
+    ("Don't give up", "Something other than the letters A to Z: DON'T."),
+    ("Merry Christmas Sam Sam", "Over eight letters: CHRISTMAS. Not in the word list: SAM."),
+    ("You shouldn't go", "Something other than the letters A to Z: SHOULDN'T."),
+  )
+
+  tab.type(message_field, typed)
+  tab.click("Wire the tower")
+  expect tab.texts(role(:alert)) == [reasons]
+}
+
 type RefusingCopier {}
 
 RefusingCopier is Copier {

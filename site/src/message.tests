@@ -41,6 +41,40 @@ test "a message that can't be a tower is refused, with the reason" {
   expect hide("Zoë can't see Paris", 0) fails Problem.unlisted(["ZOë", "CAN'T", "PARIS"])
 }
 
+// These were sorted by hand, and include words that several reasons fit and words at the limit.
+const words_by_reason: List<(Text, Text)> = [
+  ("Something other than the letters A to Z", "DON'T SHOULDN’T R2D2 1234567890 ÉÉÉÉÉ ❤"),
+  ("Over eight letters", "CHRISTMAS WEDNESDAY"),
+  ("Not in the word list", "SAM PORTUGAL COLOUR"),
+]
+
+test "a refusal names each refused word once, under its reason, and says nothing else" {
+  pool = words_by_reason.flat_map(((_, sorted)) => words_in(sorted)) + words_in("owl midnight")
+  first = each(pool)
+  for second in pool {
+    for third in pool {
+      typed = [first, second, third]
+      var sentences = List<Text>()
+      for (reason, sorted) in words_by_reason {
+        var named = List<Text>()
+        for word in typed {
+          if words_in(sorted).has(word) and not named.has(word) { named.push(word) }
+        }
+
+        if not named.is_empty() { sentences.push("{reason}: {named.join(", ")}.") }
+      }
+
+      if sentences.is_empty() { continue }
+      expect refusal_of("{first} {second.lower_ascii()}, {third}!") == sentences.join(" ")
+    }
+  }
+}
+
+fn refusal_of(text: Str) -> Text? {
+  _ = hide(text, 0) catch problem { return explain(problem) }
+  none
+}
+
 test "the shortest, longest and most repetitive messages can all be hidden" {
   text = each(
     "a a",

@@ -46,7 +46,7 @@ A made tower's darkest answer spells its message, no other answer ties with it, 
 ### Only tested
 
 - That the word list, the season's wiring, the towers of every night of 2027 and the form of a link don't change.
-- That the maker finds a wiring, which is tried on generated messages and on every night of 2027, and how it splits a message into words.
+- That the maker finds a wiring, which is tried on generated messages and on every night of 2027, how it splits a message into words, and the reasons that it gives for refusing them.
 - That games outlast a reload, a second tab and a damaged game beside them.
 - That the workshop's draft outlasts a reload, and that keeping it leaves the games alone.
 - What the page says, and tells a screen reader. Page tests play the whole season, and compare one tower with a plain model under each of its settings and through random moves.
@@ -69,6 +69,7 @@ The other colors, and the course of the birds' flight, were only checked by hand
 - A link from the workshop has its plan between an `a` and a `z`, as in `/tower?plan=aP1L2A1X4N1T3-Q4B1R2A1N1D3z&clue=`. Cut before the `z`, it's refused like any bad address. Cut after it, it opens the whole tower with what's left of the clue. Cut right back to the site's name, it's the front page, which leads to the season.
 - A link in the older form, with a bare plan, still opens. Nothing can tell that one of those was cut, so it may open as another tower.
 - A message loses its spaces, dashes, brackets, quotation marks and . , ! ? ; : …. A number, any other symbol or an apostrophe inside a word gets it refused.
+- The workshop names each refused word once, with the first reason that fits it: it has something other than the letters A to Z, it has over eight letters, or it isn't in the list. It gives no other reason, so only the help says that the list has no names of people and places.
 - Any date's tower can be played from its address, even one that's still to come.
 
 ## The code

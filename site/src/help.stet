@@ -51,7 +51,7 @@ view Lookup() {
   </label>
   <p class="found" role="status">
     if @start.is_empty() {
-      "They’re everyday words of up to eight letters, with no names."
+      "They’re everyday words of up to eight letters, with no names of people and places."
     } else if @found.is_empty() {
       "No word in the list starts with {@start}."
     } else if @found.size > most_words_shown {

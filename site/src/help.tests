@@ -18,6 +18,7 @@ test "the help opens and closes, and its keys don't throw switches" {
 test "words can be looked up by how they start" {
   tab = open_tab("/")
   tab.click("How to play")
+  expect tab.has_text(css(".found"), "with no names of people and places.")
   tab.type(css(field), " Owl ")
   expect tab.texts(css(".found")) == ["OWL, OWLET, OWLETS, OWLS"]
   tab.type(css(field), "owx")

@@ -11,8 +11,35 @@ pub type Problem = too_short | too_long | unlisted(List<Text>) | no_wiring
 pub table explain(problem: Problem) -> Text {
   :too_short         => "Write at least two words. Each one gets a floor."
   :too_long          => "A tower has at most {max_floors} floors, so leave some words out."
-  :unlisted(missing) => "Not in the word list: {missing.join(", ")}. It has no names, and no words of over eight letters."
+  :unlisted(missing) => name_by_reason(missing)
   :no_wiring         => "No wiring turned up for those words. Try again, or add a word."
+}
+
+table Reason  | label: Str {
+  not_letters | "Something other than the letters A to Z"
+  over_eight  | "Over eight letters"
+  not_in_list | "Not in the word list"
+}
+
+// Why a word isn't listed. If several reasons fit, it gets the first.
+fn reason_for(word: Str) -> Reason {
+  if not word.bytes.all(letter => letter is 'A'..='Z') { return :not_letters }
+  if word.size > 8 { :over_eight } else { :not_in_list }
+}
+
+// A sentence for each reason that some word has, with no word named twice.
+fn name_by_reason(missing: [Text]) -> Text {
+  var sentences = List<Text>()
+  for reason in Reason.all {
+    var named = List<Text>()
+    for word in missing {
+      if reason_for(word) == reason { named.push_unique(word) }
+    }
+
+    if not named.is_empty() { sentences.push("{reason.label}: {named.join(", ")}.") }
+  }
+
+  sentences.join(" ")
 }
 
 // The words, in capitals and without their punctuation.

@@ -7,6 +7,7 @@ with test_tabs
 
 const message_field = "Message, of two to seven words"
 const clue_field = "Clue, if you’d like to give one"
+const clue_label = "Clue to the darkest answer: "
 
 test "a friend who opens the copied link can find the message" {
   maker = open_tab("/make")
@@ -216,7 +217,7 @@ test "a link keeps its form, and opens its tower with as much of the clue as is 
   (lost, clue) = each((0, "Be kind"), (2, "Be ki"))
   friend = open_tab(address.first_bytes(address.size - lost), browser: "friend")
   expect friend.texts(css(".reading")) == ["WALLETL", "ANTTHEM", "IBYPASS"]
-  expect friend.texts(css(".clue")) == ["Clue to the darkest answer: {clue}"]
+  expect friend.texts(css(".clue")) == [clue_label + clue]
 }
 
 test "a link with a bare plan can be played to its darkest answer" {
@@ -245,6 +246,11 @@ test "a link that was sent before still opens its tower and its clue" {
   tab = open_tab("/tower?plan=P1L2A1X4N1T3-Q4B1R2A1N1D3&clue=Fry%20%26%20forbid")
   expect tab.texts(css(".reading")) == ["PLAXNT", "QBRAND"]
   expect tab.texts(css(".clue")) == ["Clue to the darkest answer: Fry & forbid"]
+}
+
+test "a hand-made link shows 100 of its clue's 400 letters" {
+  tab = open_tab("/tower?plan={small_plan}&clue={"x".repeat(400)}")
+  expect tab.texts(css(".clue")) == [clue_label + "x".repeat(100)]
 }
 
 test "every answer to a tower is accepted, though a link plans none of them" {

@@ -253,6 +253,26 @@ test "a hand-made link shows 100 of its clue's 400 letters" {
   expect tab.texts(css(".clue")) == [clue_label + "x".repeat(100)]
 }
 
+// These take from one to four bytes each, and the last takes two of a field's 100 places.
+const clue_characters = ["x", "é", "鳥", "🦉"]
+
+test "a link shows its clue's first 100 characters, however many bytes they take" {
+  (character, count) = (each(clue_characters), each(99, 100, 101, 400))
+  clue = "?" + character.repeat(count - 1)
+  tab = open_tab("/tower?plan={small_plan}&clue={clue.percent_encode()}")
+  expect tab.texts(css(".clue")) == [clue_label + "?" + character.repeat(min(count, 100) - 1)]
+}
+
+test "the longest clue that the workshop allows is shown whole" {
+  character = each(clue_characters)
+  tab = open_tab("/make")
+  tab.type(clue_field, character.repeat(400))
+  allowed = tab.value(clue_field)
+  expect allowed == character.repeat(100 / character.utf16_size())
+  tab.click("Try it yourself")
+  expect tab.texts(css(".clue")) == [clue_label + allowed]
+}
+
 test "every answer to a tower is accepted, though a link plans none of them" {
   tab = open_tab("/tower?plan={small_plan}")
   var results = List<Text>()

@@ -68,6 +68,7 @@ The other colors, and the course of the birds' flight, were only checked by hand
 - The workshop's message, clue and tower last as long as their tab does, so that the device's next user doesn't see them. Each tab has its own, and a tower is lost if its tab is closed before the link is copied.
 - A link from the workshop has its plan between an `a` and a `z`, as in `/tower?plan=aP1L2A1X4N1T3-Q4B1R2A1N1D3z&clue=`. Cut before the `z`, it's refused like any bad address. Cut after it, it opens the whole tower with what's left of the clue. Cut right back to the site's name, it's the front page, which leads to the season.
 - A link in the older form, with a bare plan, still opens. Nothing can tell that one of those was cut, so it may open as another tower.
+- Only a clue's first 100 characters are shown, counted as Unicode's code points. The workshop's field takes no more than that.
 - A message loses its spaces, dashes, brackets, quotation marks and . , ! ? ; : …. A number, any other symbol or an apostrophe inside a word gets it refused.
 - The workshop names each refused word once, with the first reason that fits it: it has something other than the letters A to Z, it has over eight letters, or it isn't in the list. It gives no other reason, so only the help says that the list has no names of people and places.
 - Any date's tower can be played from its address, even one that's still to come.

@@ -133,7 +133,7 @@ view SharedTower() at "/tower" in Layout {
   if @found is some(puzzle) {
     night = Night {
       name: "A tower for you",
-      clue: @given_clue.first_bytes(4 * longest_clue),
+      clue: @given_clue.first_chars(longest_clue),
       afterword: "",
       puzzle,
     }

@@ -67,3 +67,8 @@ test "a game that was saved for a date is still there" {
 test "a date that doesn't exist has no tower" {
   expect open_tab("/date/2027-02-30").is_visible("There’s no tower at this address")
 }
+
+test "the year 0000 has no tower" {
+  tab = open_tab(each("/date/0000-01-01", "/date/0000-12-31"))
+  expect tab.texts(css("h1")) == ["There’s no tower at this address"]
+}

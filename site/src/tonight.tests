@@ -1,4 +1,4 @@
-import test_tabs { css, open_blank_tab, open_tab, wait }
+import test_tabs { BrowserTab, css, open_blank_tab, open_tab, wait }
 import ./setting { is_on }
 
 with test_tabs
@@ -25,15 +25,17 @@ test "the tower stays when midnight passes, until Tonight is chosen again" {
   expect tab.texts(css(".reading")) != readings and tab.count(css(".window.lit")) == 48
 }
 
-test "solving a date's tower leads to the night before" {
-  tab = open_tab("/date/2027-03-01")
-  expect tab.is_visible("The night of March 1, 2027")
-  night = time.Date.of(2027, 3, 1).map(day => nightly.night_of(day)) else panic("that's no date")
-  darkest = night?.puzzle.darkest else panic("it has no tower")
+fn solve(tab: BrowserTab, day: time.Date) {
+  darkest = nightly.night_of(day)?.puzzle.darkest else panic("it has no tower")
   for circuit in 0..10 {
     if not is_on(darkest, circuit) { tab.click("Switch {circuit + 1}") }
   }
+}
 
+test "solving a date's tower leads to the night before" {
+  tab = open_tab("/date/2027-03-01")
+  expect tab.is_visible("The night of March 1, 2027")
+  solve(tab, time.Date.of(2027, 3, 1) else panic("that's no date"))
   expect tab.is_visible("All 100 birds got through")
   tab.click("Play the night before")
   expect tab.is_visible("The night of February 28, 2027") and tab.count(css(".window.lit")) == 48
@@ -71,4 +73,23 @@ test "a date that doesn't exist has no tower" {
 test "the year 0000 has no tower" {
   tab = open_tab(each("/date/0000-01-01", "/date/0000-12-31"))
   expect tab.texts(css("h1")) == ["There’s no tower at this address"]
+}
+
+// The years are the ends of the range, and those that calendars are apt to get wrong.
+test "a night is headed with its own date, and only the year 0000 has none" {
+  set_time_limit(120s)
+  year = each(0, 1, 2, 99, 100, 999, 1582, 1969, 9999)
+  (date, in_words) = each(("01-01", "January 1"), ("10-10", "October 10"), ("12-31", "December 31"))
+  tab = open_tab("/date/{year.zero_pad(4)}-{date}")
+  expect tab.texts(css(".eyebrow")).join("")
+    == if year == 0 { "" } else { "The night of {in_words}, {year}" }
+}
+
+test "going back a night at a time ends at the first night, and not at a bad address" {
+  tab = open_tab("/date/0001-01-02")
+  solve(tab, time.Date.of(1, 1, 2) else panic("that's no date"))
+  tab.click("Play the night before")
+  expect tab.texts(css("h1")) == ["Juniper House"]
+  solve(tab, time.Date.of(1, 1, 1) else panic("that's no date"))
+  expect tab.is_visible("All 100 birds got through") and not tab.is_visible("Play the night before")
 }

@@ -71,7 +71,7 @@ The other colors, and the course of the birds' flight, were only checked by hand
 - Only a clue's first 100 characters are shown, counted as Unicode's code points. The workshop's field takes no more than that.
 - A message loses its spaces, dashes, brackets, quotation marks and . , ! ? ; : …. A number, any other symbol or an apostrophe inside a word gets it refused.
 - The workshop names each refused word once, with the first reason that fits it: it has something other than the letters A to Z, it has over eight letters, or it isn't in the list. It gives no other reason, so only the help says that the list has no names of people and places.
-- Any date's tower can be played from its address, even one that's still to come.
+- Any date's tower can be played from its address, even one that's still to come. The first is 0001-01-01, which offers no night before, and the year 0000 is refused like any bad date.
 
 ## The code
 

@@ -22,7 +22,11 @@ const first_names =
 
 const last_names = "Tower House Plaza Heights Point Court Wharf"
 
+// A Date can be in the year 0, but the calendar has no such year, and would show it as the year 1.
+pub fn has_night(day: time.Date) -> Bool { day.year >= 1 }
+
 pub fn night_of(day: time.Date) -> Night? {
+  if not has_night(day) { return none }
   seed = Int(day.day_number())
   var rng = random.new(seed)
   name = "{pick(first_names, edit rng)} {pick(last_names, edit rng)}"

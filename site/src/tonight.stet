@@ -21,7 +21,7 @@ view DatedNight(day: time.Date) at "/date/{day}" in Layout {
 
   if @found is some(night) {
     <Play night={night} eyebrow="The night of {locale.date(day, style: :long)}">
-      if day.plus_days(-1) is some(eve) {
+      if day.plus_days(-1) is some(eve) and nightly.has_night(eve) {
         <a class="button primary" href="/date/{eve}">"Play the night before"</a>
       }
     </Play>

@@ -34,17 +34,20 @@ test "dates far in the past and the future have towers" {
   expect on(each("0001-01-01", "1969-12-31", "9999-12-31")).puzzle.tower.floors.size == 6
 }
 
-test "every night of 2027 keeps its wiring, has several answers, and names its birds in its clue" {
+test "every night of 2027 keeps its name, message and wiring, and has its clue and several answers" {
   set_time_limit(120s)
   first = time.Date.parse("2027-01-01") else panic("that's no date")
-  var plans = ""
+  var plans = "", names_and_messages = ""
   for days in 0..365 {
     night = on("{first.plus_days(days) else first}")
-    birds = night.puzzle.tower.readings(night.puzzle.darkest)[1]
-    expect night.puzzle.answer_count >= 2 and night.clue.ends_with(" {birds.lower_ascii()}.")
+    message = night.puzzle.tower.readings(night.puzzle.darkest)
+    expect night.puzzle.answer_count >= 2 and night.clue.ends_with(" {message[1].lower_ascii()}.")
     plans += "{plan.write(night.puzzle.tower)} "
+    names_and_messages += "{night.name}: {message.join(" ")}. "
   }
 
+  expect codec.hex(sha256.sha256(names_and_messages))
+    == "8e2f8131f86955853b3caed65816ed9d9dcfc10dbbf2fcb4f0c7ac16d321532c"
   expect codec.hex(sha256.sha256(plans))
     == "bd6d98f8cb32107f50f77342ed93564a11dd7f8f6816ae392892468606e6837c"
 }

@@ -45,7 +45,7 @@ A made tower's darkest answer spells its message, no other answer ties with it, 
 
 ### Only tested
 
-- That the word list, the season's wiring, the towers of every night of 2027 and the form of a link don't change.
+- That the word list, the season's wiring and answers, the towers of every night of 2027 and the form of a link don't change.
 - That the maker finds a wiring, which is tried on generated messages and on every night of 2027, how it splits a message into words, and the reasons that it gives for refusing them.
 - That games outlast a reload, a second tab and a damaged game beside them.
 - That the workshop's draft outlasts a reload, and that keeping it leaves the games alone.
@@ -60,8 +60,8 @@ The other colors, and the course of the birds' flight, were only checked by hand
 - The score is the number of dark windows. A floor that's wholly dark isn't a word, but A and I are.
 - The birds that don't get through circle the roof, and none is hurt.
 - A hint names one floor's word in the darkest answer. Hints are free.
-- The list has about 18,000 everyday words of up to eight letters, mostly in American spelling. It was written for this game, and regular endings were added with a spelling checker's help, so some real words are missing. You can search it from the help.
-- A change to the list can change a tower's darkest score, and a change to the list or the maker rewires the nightly towers. Links and the season keep their wiring, but a link can lose its answer, and a rewired night strands its saved games. So tests pin the list and the towers, and fail on any such change.
+- The list is final. It has 18,142 everyday words of up to eight letters, mostly in American spelling, and no names of people and places. It was written for this game, and regular endings were added with a spelling checker's help, so some real words are missing. You can search it from the help.
+- Links and dates don't say which list they use. A change to the list could beat a link's message or take away its answer, and a change to the list or the maker would rewire some nightly towers, which strands their saved games. So tests pin the list and the towers, and fail on any such change.
 - The way on to the next tower stays once a tower has been solved, even if you then spoil the answer. A tower's afterword shows only while the switches stand on its darkest answer.
 - A saved game that can't be read starts afresh, and the others are kept.
 - A browser that's killed loses its last few seconds of moves, and may lose up to a minute. If two tabs save within a few milliseconds, one move is lost, even on a different tower. Either can cost a new best.
@@ -70,7 +70,7 @@ The other colors, and the course of the birds' flight, were only checked by hand
 - A link in the older form, with a bare plan, still opens. Nothing can tell that one of those was cut, so it may open as another tower.
 - Only a clue's first 100 characters are shown, counted as Unicode's code points. The workshop's field takes no more than that.
 - A message loses its spaces, dashes, brackets, quotation marks and . , ! ? ; : …. A number, any other symbol or an apostrophe inside a word gets it refused.
-- The workshop names each refused word once, with the first reason that fits it: it has something other than the letters A to Z, it has over eight letters, or it isn't in the list. It gives no other reason, so only the help says that the list has no names of people and places.
+- The workshop names each refused word once, with the first reason that fits it: it has something other than the letters A to Z, it has over eight letters, or it isn't in the list. It gives no other reason, so only the help speaks of names.
 - Any date's tower can be played from its address, even one that's still to come. The first is 0001-01-01, which offers no night before, and the year 0000 is refused like any bad date.
 
 ## The code

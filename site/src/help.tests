@@ -18,9 +18,12 @@ test "the help opens and closes, and its keys don't throw switches" {
 test "words can be looked up by how they start" {
   tab = open_tab("/")
   tab.click("How to play")
+  expect tab.name_of(css(field)) == "Look in the list of 18,142 words"
   expect tab.has_text(css(".found"), "with no names of people and places.")
   tab.type(css(field), " Owl ")
   expect tab.texts(css(".found")) == ["OWL, OWLET, OWLETS, OWLS"]
+  tab.type(css(field), "vireo")
+  expect tab.texts(css(".found")) == ["VIREO, VIREOS"]
   tab.type(css(field), "owx")
   expect tab.texts(css(".found")) == ["No word in the list starts with OWX."]
   tab.type(css(field), "z")

@@ -49,5 +49,5 @@ test "every night of 2027 keeps its name, message and wiring, and has its clue a
   expect codec.hex(sha256.sha256(names_and_messages))
     == "8e2f8131f86955853b3caed65816ed9d9dcfc10dbbf2fcb4f0c7ac16d321532c"
   expect codec.hex(sha256.sha256(plans))
-    == "bd6d98f8cb32107f50f77342ed93564a11dd7f8f6816ae392892468606e6837c"
+    == "51acf8e467fa8525ea0ae5ac1339e1da966c5e5bed63038806b95ed3e728444b"
 }

@@ -31,6 +31,12 @@ test "only the floors that spell a word are ticked" {
   expect tab.texts(css(".spelled .reading")) == ["AS"]
 }
 
+test "a floor that reads OK is ticked" {
+  tab = open_tab("/night/8")
+  for number in [2, 4, 5, 7, 9] { tab.click("Switch {number}") }
+  expect tab.texts(css(".reading"))[2] == "OK" and tab.texts(css(".spelled .reading")) == ["OK"]
+}
+
 test "all the lights can be put back on" {
   tab = open_tab("/")
   expect tab.is_disabled("All lights on")

@@ -5,13 +5,13 @@ ABUTS ABYSS ABYSSES ACADEMY ACCENT ACCENTS ACCEPT ACCEPTS ACCESS ACCESSES ACCIDE
 ACCOUNT ACCOUNTS ACCURATE ACCUSE ACCUSED ACCUSES ACE ACED ACES ACHE ACHED ACHES ACHIEVE ACHIEVES
 ACHING ACHY ACID ACIDS ACING ACME ACMES ACNE ACORN ACORNS ACQUIRE ACQUIRES ACRE ACRES ACRID ACROBAT
 ACROBATS ACROSS ACT ACTED ACTING ACTION ACTIONS ACTIVE ACTIVES ACTOR ACTORS ACTRESS ACTS ACTUAL
-ACTUALLY ACUTE ACUTES ADAGE ADAGES ADAPT ADAPTED ADAPTS ADD ADDED ADDER ADDERS ADDING ADDITION
+ACTUALLY ACUTE ACUTES AD ADAGE ADAGES ADAPT ADAPTED ADAPTS ADD ADDED ADDER ADDERS ADDING ADDITION
 ADDRESS ADDS ADEPT ADEPTS ADHERE ADHERED ADHERES ADJUST ADJUSTS ADMIRAL ADMIRALS ADMIRE ADMIRED
 ADMIRES ADMIT ADMITS ADO ADOBE ADOBES ADOPT ADOPTED ADOPTS ADORE ADORED ADORES ADORING ADORN ADORNED
 ADORNS ADRIFT ADS ADULT ADULTS ADVANCE ADVANCES ADVENT ADVENTS ADVERB ADVERBS ADVERSE ADVICE ADVISE
 ADVISED ADVISES AERIAL AERIALS AFAR AFFAIR AFFAIRS AFFECT AFFECTS AFFIRM AFFIRMS AFFORD AFFORDS
 AFIELD AFLAME AFLOAT AFOOT AFRAID AFT AFTER AFTERS AGAIN AGAINST AGE AGED AGENCIES AGENCY AGENDA
-AGENDAS AGENT AGENTS AGES AGILE AGING AGLOW AGO AGONIES AGONY AGREE AGREED AGREES AHA AHEAD AHEM
+AGENDAS AGENT AGENTS AGES AGILE AGING AGLOW AGO AGONIES AGONY AGREE AGREED AGREES AH AHA AHEAD AHEM
 AHOY AID AIDE AIDED AIDES AIDING AIDS AIL AILED AILING AILS AIM AIMED AIMING AIMS AIR AIRBORNE
 AIRCRAFT AIRED AIRIER AIRIEST AIRING AIRLINE AIRLINES AIRPLANE AIRPORT AIRPORTS AIRS AIRSHIP
 AIRSHIPS AIRWAY AIRWAYS AIRY AISLE AISLES AJAR AKIN ALARM ALARMED ALARMS ALAS ALBUM ALBUMS ALCHEMY
@@ -31,7 +31,7 @@ ANTE ANTED ANTENNA ANTENNAS ANTES ANTHEM ANTHEMS ANTI ANTIC ANTICS ANTIQUE ANTIQ
 ANTLERS ANTS ANVIL ANVILS ANXIETY ANXIOUS ANY ANYBODY ANYHOW ANYMORE ANYONE ANYTHING ANYWAY ANYWAYS
 ANYWHERE APART APATHY APE APED APES APEX APEXES APING APOLOGY APP APPAREL APPARELS APPEAL APPEALS
 APPEAR APPEARS APPLAUD APPLAUDS APPLAUSE APPLE APPLES APPLIED APPLIES APPLY APPOINT APPOINTS
-APPROACH APPROVE APPROVES APPS APRICOT APRICOTS APRON APRONS APT AQUA AQUARIUM AQUAS AQUATIC
+APPROACH APPROVE APPROVES APPS APRICOT APRICOTS APRIL APRON APRONS APT AQUA AQUARIUM AQUAS AQUATIC
 AQUATICS ARBOR ARBORS ARC ARCADE ARCADES ARCANE ARCED ARCH ARCHED ARCHER ARCHERS ARCHES ARCHING
 ARCHIVE ARCHIVES ARCHWAY ARCHWAYS ARCING ARCS ARCTIC ARCTICS ARDENT ARE AREA AREAS ARENA ARENAS ARES
 ARGUE ARGUED ARGUES ARGUING ARGUMENT ARIA ARIAS ARID ARISE ARISES ARISING ARK ARKS ARM ARMADA
@@ -45,8 +45,10 @@ ASSERT ASSERTS ASSESS ASSESSES ASSET ASSETS ASSIGN ASSIGNS ASSIST ASSISTS ASSUME
 ASSURE ASSURED ASSURES ASTER ASTERN ASTERS ASTHMA ASTRAL ASTRAY ASTUTE AT ATE ATHLETE ATHLETES ATLAS
 ATLASES ATOLL ATOLLS ATOM ATOMS ATONE ATONED ATONES ATONING ATOP ATTACH ATTACHES ATTACK ATTACKS
 ATTAIN ATTAINS ATTEMPT ATTEMPTS ATTEND ATTENDS ATTEST ATTESTS ATTIC ATTICS ATTIRE ATTIRED ATTIRES
-ATTITUDE ATTRACT ATTRACTS AUBURN AUCTION AUCTIONS AUDIENCE AUDIO AUDIOS AUDIT AUDITED AUDITS AUK
-AUKS AUNT AUNTS AURA AURAS AURORA AURORAS AUTHOR AUTHORS AUTO AUTOS AUTUMN AUTUMNAL AUTUMNS AVAIL
+ATTITUDE ATTRACT ATTRACTS AUBURN AUCTION AUCTIONS AUDIENCE AUDIO AUDIOS AUDIT AUDITED AUDITS AUGUST
+AUK
+AUKS AUNT AUNTIE AUNTS AURA AURAS AURORA AURORAS AUTHOR AUTHORS AUTO AUTOS AUTUMN AUTUMNAL AUTUMNS
+AVAIL
 AVAILED AVAILS AVATAR AVATARS AVENGE AVENGED AVENGES AVENUE AVENUES AVERAGE AVERAGES AVERT AVERTED
 AVERTS AVIAN AVIARIES AVIARY AVIATOR AVIATORS AVID AVOCADO AVOCADOS AVOCET AVOID AVOIDED AVOIDS AVOW
 AVOWED AVOWING AVOWS AWAIT AWAITED AWAITS AWAKE AWAKEN AWAKENS AWAKES AWAKING AWARD AWARDED AWARDS
@@ -260,7 +262,8 @@ DAYBREAK DAYDREAM DAYLIGHT DAYS DAYTIME DAZE DAZED DAZES DAZING DAZZLE DAZZLED D
 DEACONS DEAD DEADLINE DEADLY DEAF DEAFEN DEAFENS DEAL DEALER DEALERS DEALING DEALS DEALT DEAN DEANS
 DEAR DEARER DEAREST DEARLY DEARS DEARTH DEARTHS DEATH DEATHS DEB DEBATE DEBATED DEBATES DEBIT
 DEBITED DEBITS DEBRIS DEBS DEBT DEBTOR DEBTORS DEBTS DEBUG DEBUGS DEBUT DEBUTED DEBUTS DECADE
-DECADES DECAL DECALS DECAY DECAYED DECAYS DECEIT DECEITS DECEIVE DECEIVES DECENCY DECENT DECIDE
+DECADES DECAL DECALS DECAY DECAYED DECAYS DECEIT DECEITS DECEIVE DECEIVES DECEMBER DECENCY DECENT
+DECIDE
 DECIDED DECIDES DECIMAL DECIMALS DECISION DECK DECKED DECKING DECKS DECLARE DECLARES DECLINE
 DECLINES DECODE DECODED DECODES DECOR DECORATE DECORS DECOY DECOYED DECOYS DECREE DECREED DECREES
 DEDUCE DEDUCED DEDUCES DEDUCT DEDUCTS DEED DEEDED DEEDING DEEDS DEEM DEEMED DEEMING DEEMS DEEP
@@ -326,13 +329,15 @@ EAT EATEN EATER EATERIES EATERS EATERY EATING EATS EAVE EAVES EBB EBBED EBBING E
 ECHO ECHOED ECHOES ECHOING ECHOS ECLIPSE ECLIPSES ECOLOGY ECONOMY EDDIED EDDIES EDDY EDDYING EDGE
 EDGED EDGES EDGING EDGY EDICT EDICTS EDIT EDITED EDITING EDITION EDITIONS EDITOR EDITORS EDITS
 EDUCATE EDUCATES EEL EELS EERIE EFFECT EFFECTS EFFORT EFFORTS EGG EGGED EGGING EGGS EGO EGOS EGRET
-EGRETS EIDER EIDERS EIGHT EIGHTEEN EIGHTH EIGHTHS EIGHTIES EIGHTS EIGHTY EITHER EJECT EJECTED EJECTS
+EGRETS EH EIDER EIDERS EIGHT EIGHTEEN EIGHTH EIGHTHS EIGHTIES EIGHTS EIGHTY EITHER EJECT EJECTED
+EJECTS
 EKE EKED EKES EKING ELAPSE ELAPSED ELAPSES ELASTIC ELASTICS ELATE ELATED ELATES ELATING ELBOW
 ELBOWED ELBOWS ELDER ELDERLY ELDERS ELDEST ELECT ELECTED ELECTION ELECTRIC ELECTS ELEGANT ELEGIES
 ELEGY ELEMENT ELEMENTS ELEPHANT ELEVATE ELEVATES ELEVATOR ELEVEN ELEVENS ELF ELICIT ELICITS ELITE
 ELITES ELIXIR ELIXIRS ELK ELKS ELM ELMS ELOPE ELOPED ELOPES ELOPING ELSE ELUDE ELUDED ELUDES ELUDING
 ELVES EMAIL EMAILED EMAILS EMBARK EMBARKS EMBASSY EMBED EMBEDS EMBER EMBERS EMBLEM EMBLEMS EMBODIES
-EMBODY EMBRACE EMBRACES EMERALD EMERALDS EMERGE EMERGED EMERGES EMINENT EMIT EMITS EMOTION EMOTIONS
+EMBODY EMBRACE EMBRACES EMERALD EMERALDS EMERGE EMERGED EMERGES EMINENT EMIT EMITS EMOJI EMOTION
+EMOTIONS
 EMPATHY EMPEROR EMPERORS EMPIRE EMPIRES EMPLOY EMPLOYS EMPRESS EMPTIED EMPTIER EMPTIES EMPTY EMU
 EMUS ENABLE ENABLED ENABLES ENACT ENACTED ENACTS ENAMEL ENAMELS ENCASE ENCASED ENCASES ENCHANT
 ENCHANTS ENCLOSE ENCLOSES ENCODE ENCODED ENCODES ENCORE ENCORED ENCORES END ENDEAR ENDEARS ENDED
@@ -350,7 +355,7 @@ ESCORT ESCORTS ESPIED ESPIES ESPRESSO ESPY ESPYING ESSAY ESSAYED ESSAYS ESSENCE 
 ESTATES ESTEEM ESTEEMS ESTIMATE ESTUARY ETCH ETCHED ETCHES ETCHING ETERNAL ETERNITY ETHER ETHIC
 ETHICAL ETHICS ETHNIC ETHNICS ETHOS EURO EUROS EVADE EVADED EVADES EVADING EVE EVEN EVENED EVENING
 EVENINGS EVENLY EVENS EVENT EVENTS EVER EVERY EVERYDAY EVERYONE EVES EVICT EVICTED EVICTS EVIDENCE
-EVIDENT EVIL EVILS EVOKE EVOKED EVOKES EVOKING EVOLVE EVOLVED EVOLVES EWE EWER EWERS EWES EXACT
+EVIDENT EVIL EVILS EVOKE EVOKED EVOKES EVOKING EVOLVE EVOLVED EVOLVES EWE EWER EWERS EWES EX EXACT
 EXACTED EXACTLY EXACTS EXALT EXALTED EXALTS EXAM EXAMINE EXAMINES EXAMPLE EXAMPLES EXAMS EXCEED
 EXCEEDS EXCEL EXCELS EXCEPT EXCEPTS EXCESS EXCESSES EXCHANGE EXCITE EXCITED EXCITES EXCITING EXCLAIM
 EXCLAIMS EXCLUDE EXCLUDES EXCUSE EXCUSED EXCUSES EXEC EXECS EXECUTE EXECUTES EXEMPT EXEMPTS EXERCISE
@@ -371,7 +376,8 @@ FARTHER FASHION FASHIONS FAST FASTED FASTEN FASTENS FASTER FASTEST FASTING FASTS
 FATED FATES FATHER FATHERS FATHOM FATHOMS FATIGUE FATIGUES FATING FATS FATTER FATTEST FAUCET FAUCETS
 FAULT FAULTED FAULTS FAULTY FAUN FAUNA FAUNAS FAUNS FAVOR FAVORED FAVORITE FAVORS FAWN FAWNED
 FAWNING FAWNS FAX FAXED FAXES FAXING FAZE FAZED FAZES FAZING FEAR FEARED FEARFUL FEARING FEARLESS
-FEARS FEAST FEASTED FEASTS FEAT FEATHER FEATHERS FEATHERY FEATS FEATURE FEATURES FED FEDERAL
+FEARS FEAST FEASTED FEASTS FEAT FEATHER FEATHERS FEATHERY FEATS FEATURE FEATURES FEBRUARY FED
+FEDERAL
 FEDERALS FEDS FEE FEEBLE FEED FEEDER FEEDERS FEEDING FEEDS FEEL FEELER FEELERS FEELING FEELINGS
 FEELS FEES FEET FEIGN FEIGNED FEIGNS FEINT FEINTED FEINTS FEISTY FELINE FELINES FELL FELLED FELLING
 FELLOW FELLOWS FELLS FELT FELTED FELTING FELTS FEMALE FEMALES FEN FENCE FENCED FENCER FENCERS FENCES
@@ -417,7 +423,8 @@ FOWLED FOWLING FOWLS FOX FOXED FOXES FOXING FOXY FOYER FOYERS FRACTION FRAGILE F
 FRAIL FRAME FRAMED FRAMES FRAMING FRANK FRANKED FRANKS FRANTIC FRAUD FRAUDS FRAY FRAYED FRAYING
 FRAYS FREAK FREAKED FREAKS FRECKLE FRECKLES FREE FREED FREEDOM FREEDOMS FREEING FREELY FREER FREES
 FREEST FREEZE FREEZER FREEZERS FREEZES FREIGHT FREIGHTS FRENZIES FRENZY FREQUENT FRESCO FRESCOES
-FRESH FRESHEN FRESHENS FRESHER FRET FRETS FRETTED FRIAR FRIARS FRIDGE FRIDGES FRIED FRIEND FRIENDLY
+FRESH FRESHEN FRESHENS FRESHER FRET FRETS FRETTED FRIAR FRIARS FRIDAY FRIDGE FRIDGES FRIED FRIEND
+FRIENDLY
 FRIENDS FRIES FRIGATE FRIGATES FRIGHT FRIGHTEN FRIGHTS FRIGID FRILL FRILLED FRILLS FRINGE FRINGED
 FRINGES FRISK FRISKED FRISKS FRISKY FRITTER FRITTERS FRO FROCK FROCKS FROG FROGS FROLIC FROLICS FROM
 FROND FRONDS FRONT FRONTED FRONTIER FRONTS FROST FROSTED FROSTS FROSTY FROTH FROTHED FROTHS FROTHY
@@ -534,7 +541,8 @@ HUSKED HUSKIES HUSKING HUSKS HUSKY HUSTLE HUSTLED HUSTLES HUT HUTCH HUTCHES HUTS
 HYDRANT HYDRANTS HYENA HYENAS HYGIENE HYMN HYMNED HYMNING HYMNS HYPE HYPED HYPER HYPES HYPHEN
 HYPHENS HYPING
 I IBEX IBEXES IBIS IBISES ICE ICEBERG ICEBERGS ICED ICES ICICLE ICICLES ICIER ICIEST ICILY ICING
-ICINGS ICON ICONIC ICONS ICY IDEA IDEAL IDEALLY IDEALS IDEAS IDENTITY IDIOM IDIOMS IDIOT IDIOTS IDLE
+ICINGS ICON ICONIC ICONS ICY ID IDEA IDEAL IDEALLY IDEALS IDEAS IDENTITY IDIOM IDIOMS IDIOT IDIOTS
+IDLE
 IDLED IDLES IDLING IDLY IDOL IDOLS IDS IF IFFY IFS IGLOO IGLOOS IGNITE IGNITED IGNITES IGNORE
 IGNORED IGNORES IGUANA IGUANAS ILK ILKS ILL ILLEGAL ILLEGALS ILLNESS ILLS ILLUSION IMAGE IMAGED
 IMAGES IMAGINE IMAGINES IMAGING IMITATE IMITATES IMMENSE IMMERSE IMMERSES IMMUNE IMP IMPACT IMPACTS
@@ -560,7 +568,8 @@ ISSUES ISSUING IT ITALIC ITALICS ITCH ITCHED ITCHES ITCHING ITCHY ITEM ITEMS ITS
 IVORIES IVORY IVY
 JAB JABBED JABBING JABS JACK JACKAL JACKALS JACKDAW JACKDAWS JACKED JACKET JACKETS JACKING JACKPOT
 JACKPOTS JACKS JADE JADED JADES JADING JAGGED JAGUAR JAGUARS JAIL JAILED JAILER JAILERS JAILING
-JAILS JAM JAMB JAMBS JAMMED JAMMING JAMS JANGLE JANGLED JANGLES JANITOR JANITORS JAR JARGON JARRED
+JAILS JAM JAMB JAMBS JAMMED JAMMING JAMS JANGLE JANGLED JANGLES JANITOR JANITORS JANUARY JAR JARGON
+JARRED
 JARRING JARS JASMINE JASMINES JASPER JAUNT JAUNTED JAUNTS JAUNTY JAVA JAVELIN JAVELINS JAW JAWED
 JAWING JAWS JAY JAYS JAZZ JAZZED JAZZES JAZZING JEALOUS JEALOUSY JEANS JEEP JEEPS JEER JEERED
 JEERING JEERS JELLIED JELLIES JELLY JERK JERKED JERKING JERKS JERSEY JERSEYS JEST JESTED JESTER
@@ -572,8 +581,9 @@ JOINERS JOINING JOINS JOINT JOINTED JOINTS JOIST JOISTS JOKE JOKED JOKER JOKERS 
 JOLLIES JOLLY JOLT JOLTED JOLTING JOLTS JOSTLE JOSTLED JOSTLES JOT JOTS JOTTED JOTTING JOURNAL
 JOURNALS JOURNEY JOURNEYS JOUST JOUSTED JOUSTS JOVIAL JOWL JOWLS JOY JOYED JOYFUL JOYING JOYOUS JOYS
 JUBILEE JUBILEES JUDGE JUDGED JUDGES JUDGING JUDO JUG JUGGED JUGGING JUGGLE JUGGLED JUGGLER JUGGLERS
-JUGGLES JUGS JUICE JUICED JUICES JUICING JUICY JUMBLE JUMBLED JUMBLES JUMBO JUMBOS JUMP JUMPED
-JUMPER JUMPERS JUMPING JUMPS JUMPY JUNCTION JUNGLE JUNGLES JUNIOR JUNIORS JUNIPER JUNIPERS JUNK
+JUGGLES JUGS JUICE JUICED JUICES JUICING JUICY JULY JUMBLE JUMBLED JUMBLES JUMBO JUMBOS JUMP JUMPED
+JUMPER JUMPERS JUMPING JUMPS JUMPY JUNCO JUNCOS JUNCTION JUNE JUNGLE JUNGLES JUNIOR JUNIORS JUNIPER
+JUNIPERS JUNK
 JUNKED JUNKING JUNKS JURIES JUROR JURORS JURY JUST JUSTICE JUSTICES JUSTIFY JUSTLY JUT JUTE JUTS
 JUTTED JUTTING
 KALE KANGAROO KARATE KARMA KART KARTS KAYAK KAYAKED KAYAKS KEBAB KEBABS KEEL KEELED KEELING KEELS
@@ -612,7 +622,8 @@ LEMONS LEMUR LEMURS LEND LENDER LENDERS LENDING LENDS LENGTH LENGTHS LENGTHY LEN
 LENT LENTIL LENTILS LEOPARD LEOPARDS LESS LESSEN LESSENS LESSER LESSON LESSONS LEST LET LETHAL LETS
 LETTER LETTERS LETTING LETTUCE LETTUCES LEVEL LEVELED LEVELS LEVER LEVERED LEVERS LEVIED LEVIES LEVY
 LEVYING LIABLE LIAR LIARS LIBEL LIBELED LIBELS LIBERAL LIBERALS LIBERTY LIBRARY LICE LICENSE
-LICENSES LICHEN LICHENS LICK LICKED LICKING LICKS LID LIDDED LIDS LIE LIED LIES LIEU LIFE LIFETIME
+LICENSES LICHEN LICHENS LICK LICKED LICKING LICKS LID LIDDED LIDS LIE LIED LIEN LIES LIEU LIFE
+LIFETIME
 LIFT LIFTED LIFTER LIFTERS LIFTING LIFTS LIGHT LIGHTED LIGHTEN LIGHTENS LIGHTER LIGHTERS LIGHTLY
 LIGHTS LIKE LIKED LIKELY LIKEN LIKENED LIKENS LIKES LIKEWISE LIKING LILAC LILACS LILIES LILO LILOS
 LILT LILTED LILTING LILTS LILY LIMB LIMBER LIMBERS LIMBO LIMBOS LIMBS LIME LIMED LIMES LIMING LIMIT
@@ -683,7 +694,8 @@ MITTS MIX MIXED MIXER MIXERS MIXES MIXING MIXTURE MIXTURES MOAN MOANED MOANING M
 MOATS MOB MOBBED MOBBING MOBILE MOBILES MOBS MOCHA MOCK MOCKED MOCKING MOCKS MODE MODEL MODELED
 MODELS MODEM MODEMS MODERN MODERNS MODES MODEST MODESTY MODIFIES MODIFY MODULE MODULES MOIST MOISTEN
 MOISTENS MOISTURE MOLAR MOLARS MOLD MOLDED MOLDING MOLDS MOLE MOLES MOLLUSK MOLLUSKS MOLT MOLTED
-MOLTEN MOLTING MOLTS MOM MOMENT MOMENTS MOMMIES MOMMY MOMS MONARCH MONEY MONEYED MONEYS MONITOR
+MOLTEN MOLTING MOLTS MOM MOMENT MOMENTS MOMMIES MOMMY MOMS MONARCH MONDAY MONEY MONEYED MONEYS
+MONITOR
 MONITORS MONK MONKEY MONKEYS MONKS MONO MONSOON MONSOONS MONSTER MONSTERS MONTH MONTHLY MONTHS MOO
 MOOD MOODS MOODY MOOED MOOING MOON MOONBEAM MOONED MOONING MOONLIT MOONS MOOR MOORED MOORHEN
 MOORHENS MOORING MOORS MOOS MOOSE MOOT MOOTED MOOTING MOOTS MOP MOPE MOPED MOPEDS MOPES MOPING
@@ -719,7 +731,8 @@ NODDING NODE NODES NODS NOEL NOELS NOISE NOISED NOISES NOISIER NOISING NOISY NOM
 NONE NONSENSE NONSTOP NOODLE NOODLED NOODLES NOOK NOOKS NOON NOOSE NOOSES NOPE NOR NORM NORMAL NORMS
 NORTH NORTHERN NOSE NOSED NOSES NOSING NOSTRIL NOSTRILS NOSY NOT NOTABLE NOTABLES NOTCH NOTCHED
 NOTCHES NOTE NOTEBOOK NOTED NOTES NOTHING NOTHINGS NOTICE NOTICED NOTICES NOTIFIES NOTIFY NOTING
-NOTION NOTIONS NOUGAT NOUGATS NOUN NOUNS NOURISH NOVA NOVAS NOVEL NOVELS NOVELTY NOVICE NOVICES NOW
+NOTION NOTIONS NOUGAT NOUGATS NOUN NOUNS NOURISH NOVA NOVAS NOVEL NOVELS NOVELTY NOVEMBER NOVICE
+NOVICES NOW
 NOWHERE NOWISE NOZZLE NOZZLES NUANCE NUANCED NUANCES NUB NUBS NUCLEAR NUCLEUS NUDE NUDES NUDGE
 NUDGED NUDGES NUDGING NUGGET NUGGETS NULL NULLS NUMB NUMBED NUMBER NUMBERS NUMBING NUMBS NUN NUNS
 NURSE NURSED NURSERY NURSES NURSING NURTURE NURTURES NUT NUTHATCH NUTMEG NUTMEGS NUTS NUTTED NUTTING
@@ -727,11 +740,13 @@ NUTTY NUZZLE NUZZLED NUZZLES NYLON NYLONS NYMPH NYMPHS
 OAF OAFS OAK OAKEN OAKS OAR OARED OARS OASIS OAT OATH OATHS OATMEAL OATS OBEY OBEYED OBEYING OBEYS
 OBJECT OBJECTS OBLIGE OBLIGED OBLIGES OBLONG OBLONGS OBOE OBOES OBSCURE OBSCURES OBSERVE OBSERVES
 OBSESS OBSESSES OBSTACLE OBTAIN OBTAINS OBTUSE OBVIOUS OCCASION OCCUPIES OCCUPY OCCUR OCCURS OCEAN
-OCEANIC OCEANS OCELOT OCELOTS OCTAGON OCTAGONS OCTAVE OCTAVES OCTET OCTETS OCTOPUS ODD ODDER ODDEST
+OCEANIC OCEANS OCELOT OCELOTS OCTAGON OCTAGONS OCTAVE OCTAVES OCTET OCTETS OCTOBER OCTOPUS ODD ODDER
+ODDEST
 ODDITIES ODDITY ODDLY ODDS ODE ODES ODOR ODORED ODORS ODYSSEY ODYSSEYS OF OFF OFFED OFFEND OFFENDS
 OFFENSE OFFENSES OFFER OFFERED OFFERS OFFICE OFFICER OFFICERS OFFICES OFFICIAL OFFING OFFS OFFSET
 OFFSETS OFT OFTEN OGLE OGLED OGLES OGLING OGRE OGRES OH OHM OHMS OIL OILED OILING OILS OILY OINK
-OINKED OINKING OINKS OKAY OKAYING OKAYS OKRA OKRAS OLD OLDER OLDEST OLIVE OLIVES OMEGA OMEGAS OMELET
+OINKED OINKING OINKS OK OKAY OKAYING OKAYS OKRA OKRAS OLD OLDER OLDEST OLIVE OLIVES OMEGA OMEGAS
+OMELET
 OMELETS OMEN OMENS OMINOUS OMIT OMITS ON ONCE ONE ONES ONGOING ONION ONIONS ONLINE ONLY ONSET ONSETS
 ONTO ONUS ONUSES ONWARD ONYX ONYXES OOPS OOZE OOZED OOZES OOZING OPAL OPALS OPAQUE OPAQUED OPAQUES
 OPEN OPENED OPENER OPENERS OPENING OPENINGS OPENLY OPENS OPERA OPERAS OPERATE OPERATES OPINE OPINED
@@ -782,7 +797,7 @@ PERMS PERSIST PERSISTS PERSON PERSONAL PERSONS PERSUADE PERT PERUSE PERUSED PERU
 PEST PESTER PESTERS PESTLE PESTLED PESTLES PESTO PESTS PET PETAL PETALED PETALS PETITE PETITES
 PETREL PETRELS PETROL PETS PETTED PETTING PETTY PEW PEWS PEWTER PEWTERS PHANTOM PHANTOMS PHASE
 PHASED PHASES PHASING PHEASANT PHEW PHOBIA PHOBIAS PHOENIX PHONE PHONED PHONES PHONING PHOTO PHOTOED
-PHOTOS PHRASE PHRASED PHRASES PHYSICAL PHYSICS PIANIST PIANISTS PIANO PIANOS PICK PICKED PICKER
+PHOTOS PHRASE PHRASED PHRASES PHYSICAL PHYSICS PI PIANIST PIANISTS PIANO PIANOS PICK PICKED PICKER
 PICKERS PICKET PICKETS PICKING PICKLE PICKLED PICKLES PICKS PICKUP PICKUPS PICKY PICNIC PICNICS
 PICTURE PICTURES PIE PIECE PIECED PIECES PIECING PIED PIER PIERCE PIERCED PIERCES PIERS PIES PIETY
 PIG PIGEON PIGEONS PIGGED PIGGING PIGLET PIGLETS PIGMENT PIGMENTS PIGS PIING PIKE PIKED PIKES PIKING
@@ -941,6 +956,7 @@ SALVES SALVING SAME SAMES SAMPLE SAMPLED SAMPLER SAMPLERS SAMPLES SAND SANDAL SA
 SANDBARS SANDED SANDER SANDERS SANDING SANDS SANDWICH SANDY SANE SANG SANGS SANITY SANK SAP SAPLING
 SAPLINGS SAPPED SAPPHIRE SAPPING SAPS SARCASM SARCASMS SARDINE SARDINES SARI SARIS SASH SASHES SASS
 SASSED SASSES SASSING SAT SATCHEL SATCHELS SATE SATED SATES SATIN SATING SATIRE SATIRES SATISFY
+SATURDAY
 SAUCE SAUCED SAUCER SAUCERS SAUCES SAUCING SAUCY SAUNA SAUNAED SAUNAS SAUNTER SAUNTERS SAUSAGE
 SAUSAGES SAVAGE SAVAGED SAVAGES SAVANNA SAVANNAS SAVE SAVED SAVER SAVERS SAVES SAVING SAVOR SAVORED
 SAVORIES SAVORS SAVORY SAVVIED SAVVIES SAVVY SAW SAWED SAWING SAWN SAWS SAX SAXES SAY SAYING SAYS
@@ -963,7 +979,8 @@ SEATED SEATING SEATS SEAWEED SEAWEEDS SEC SECOND SECONDS SECRECY SECRET SECRETS 
 SECTIONS SECTOR SECTORS SECTS SECURE SECURED SECURES SEDAN SEDANS SEDATE SEDATED SEDATES SEDGE SEE
 SEED SEEDED SEEDING SEEDS SEEDY SEEING SEEK SEEKER SEEKERS SEEKING SEEKS SEEM SEEMED SEEMING SEEMS
 SEEN SEEP SEEPED SEEPING SEEPS SEER SEERS SEES SEESAW SEESAWS SEETHE SEETHED SEETHES SEGMENT
-SEGMENTS SEIZE SEIZED SEIZES SEIZING SELDOM SELECT SELECTS SELF SELFISH SELL SELLER SELLERS SELLING
+SEGMENTS SEIZE SEIZED SEIZES SEIZING SELDOM SELECT SELECTS SELF SELFIE SELFISH SELL SELLER SELLERS
+SELLING
 SELLS SEMI SEMINAR SEMINARS SEMIS SENATE SENATES SENATOR SENATORS SEND SENDER SENDERS SENDING SENDS
 SENIOR SENIORS SENSE SENSED SENSES SENSIBLE SENSING SENSOR SENSORS SENSORY SENT SENTENCE SENTRIES
 SENTRY SEPARATE SEPIA SEQUEL SEQUELS SEQUIN SEQUINS SERENE SERF SERFS SERIAL SERIALS SERIES SERIOUS
@@ -1095,7 +1112,8 @@ SUES SUET SUFFER SUFFERS SUFFICE SUFFICES SUFFIX SUFFIXES SUGAR SUGARED SUGARS S
 SUGGESTS SUING SUIT SUITABLE SUITCASE SUITE SUITED SUITES SUITING SUITOR SUITORS SUITS SULK SULKED
 SULKIES SULKING SULKS SULKY SULLEN SULTAN SULTANS SULTRY SUM SUMMARY SUMMED SUMMER SUMMERS SUMMING
 SUMMIT SUMMITS SUMMON SUMMONS SUMO SUMP SUMPS SUMS SUN SUNBEAM SUNBEAMS SUNBURN SUNBURNS SUNDAE
-SUNDAES SUNDER SUNDERS SUNDIAL SUNDIALS SUNDOWN SUNDOWNS SUNDRIES SUNDRY SUNG SUNK SUNKEN SUNLESS
+SUNDAES SUNDAY SUNDER SUNDERS SUNDIAL SUNDIALS SUNDOWN SUNDOWNS SUNDRIES SUNDRY SUNG SUNK SUNKEN
+SUNLESS
 SUNLIGHT SUNLIT SUNNED SUNNIER SUNNING SUNNY SUNRISE SUNRISES SUNS SUNSET SUNSETS SUNSHINE SUNTAN
 SUNTANS SUP SUPER SUPERB SUPERIOR SUPERS SUPPED SUPPER SUPPERS SUPPING SUPPLE SUPPLIES SUPPLY
 SUPPORT SUPPORTS SUPPOSE SUPPOSES SUPREME SUPS SURE SURELY SURF SURFACE SURFACES SURFED SURFEIT
@@ -1143,7 +1161,8 @@ THIS THISTLE THISTLES THORN THORNS THORNY THOROUGH THOSE THOU THOUGH THOUGHT THO
 THRASH THRASHES THREAD THREADS THREAT THREATS THREE THREES THRESH THRESHES THREW THRICE THRIFT
 THRIFTS THRIFTY THRILL THRILLS THRIVE THRIVED THRIVES THROAT THROATS THROB THROBS THRONE THRONES
 THRONG THRONGS THROUGH THROW THROWN THROWS THRUSH THRUSHES THRUST THRUSTS THUD THUDDED THUDS THUG
-THUGS THUMB THUMBED THUMBS THUMP THUMPED THUMPS THUNDER THUNDERS THUS THWART THWARTS THY THYME TIARA
+THUGS THUMB THUMBED THUMBS THUMP THUMPED THUMPS THUNDER THUNDERS THURSDAY THUS THWART THWARTS THY
+THYME TIARA
 TIARAS TIC TICK TICKED TICKET TICKETS TICKING TICKLE TICKLED TICKLES TICKS TICS TIDAL TIDE TIDED
 TIDES TIDIED TIDIER TIDIES TIDIEST TIDING TIDY TIDYING TIE TIED TIER TIERED TIERS TIES TIFF TIFFED
 TIFFING TIFFS TIGER TIGERS TIGHT TIGHTEN TIGHTENS TIGHTER TIGHTLY TIGHTS TILE TILED TILES TILING
@@ -1184,7 +1203,8 @@ TROUTS TROVE TROVES TROWEL TROWELS TRUANT TRUANTS TRUCE TRUCES TRUCK TRUCKED TRU
 TRUDGES TRUE TRUED TRUER TRUES TRUEST TRUFFLE TRUFFLES TRUING TRULY TRUMPET TRUMPETS TRUNDLE
 TRUNDLES TRUNK TRUNKS TRUSS TRUSSED TRUSSES TRUST TRUSTED TRUSTEE TRUSTEES TRUSTIES TRUSTS TRUSTY
 TRUTH TRUTHS TRY TRYING TSUNAMI TSUNAMIS TUB TUBA TUBAS TUBE TUBED TUBER TUBERS TUBES TUBING TUBS
-TUCK TUCKED TUCKING TUCKS TUFT TUFTED TUFTING TUFTS TUG TUGGED TUGGING TUGS TUITION TULIP TULIPS
+TUCK TUCKED TUCKING TUCKS TUESDAY TUFT TUFTED TUFTING TUFTS TUG TUGGED TUGGING TUGS TUITION TULIP
+TULIPS
 TUMBLE TUMBLED TUMBLER TUMBLERS TUMBLES TUMMIES TUMMY TUMULT TUMULTS TUN TUNA TUNAS TUNDRA TUNDRAS
 TUNE TUNED TUNEFUL TUNER TUNERS TUNES TUNIC TUNICS TUNING TUNNEL TUNNELS TUNS TURBAN TURBANS TURBINE
 TURBINES TURBO TURBOS TUREEN TUREENS TURF TURFED TURFING TURFS TURKEY TURKEYS TURMOIL TURMOILS TURN
@@ -1195,7 +1215,7 @@ TWICE TWIDDLE TWIDDLES TWIG TWIGGED TWIGS TWILIGHT TWIN TWINE TWINED TWINES TWIN
 TWINING TWINKLE TWINKLES TWINNED TWINS TWIRL TWIRLED TWIRLS TWIST TWISTED TWISTER TWISTERS TWISTS
 TWIT TWITCH TWITCHES TWITS TWITTED TWITTER TWITTERS TWO TWOS TYCOON TYCOONS TYING TYKE TYKES TYPE
 TYPED TYPES TYPHOON TYPHOONS TYPICAL TYPING TYPIST TYPISTS TYPO TYPOS TYRANNY TYRANT TYRANTS
-UDDER UDDERS UGH UGLIER UGLIEST UGLY UKULELE UKULELES ULCER ULCERS ULNA ULTIMATE ULTRA ULTRAS
+UDDER UDDERS UGH UGLIER UGLIEST UGLY UH UKULELE UKULELES ULCER ULCERS ULNA ULTIMATE ULTRA ULTRAS UM
 UMBRELLA UMPIRE UMPIRED UMPIRES UNABLE UNAWARE UNAWARES UNBOLT UNBOLTS UNCANNY UNCLE UNCLEAR UNCLES
 UNCOMMON UNCORK UNCORKS UNCOVER UNCOVERS UNCUT UNDER UNDERGO UNDID UNDO UNDOES UNDOING UNDONE UNDUE
 UNDULY UNEARTH UNEARTHS UNEASE UNEASY UNEQUAL UNEVEN UNFAIR UNFIT UNFITS UNFOLD UNFOLDS UNFURL
@@ -1228,7 +1248,8 @@ VEXES VEXING VIA VIABLE VIAL VIALS VIBE VIBES VIBRANT VIBRATE VIBRATES VICAR VIC
 VICING VICINITY VICIOUS VICTIM VICTIMS VICTOR VICTORS VICTORY VIDEO VIDEOED VIDEOS VIE VIED VIES
 VIEW VIEWED VIEWER VIEWERS VIEWING VIEWS VIGIL VIGILS VIGOR VILE VILLA VILLAGE VILLAGES VILLAIN
 VILLAINS VILLAS VIM VINE VINEGAR VINES VINEYARD VINTAGE VINTAGES VINYL VINYLS VIOLA VIOLAS VIOLENCE
-VIOLENT VIOLET VIOLETS VIOLIN VIOLINS VIPER VIPERS VIRAL VIRTUAL VIRTUE VIRTUES VIRUS VIRUSES VISA
+VIOLENT VIOLET VIOLETS VIOLIN VIOLINS VIPER VIPERS VIRAL VIREO VIREOS VIRTUAL VIRTUE VIRTUES VIRUS
+VIRUSES VISA
 VISAED VISAING VISAS VISE VISED VISES VISIBLE VISING VISION VISIONS VISIT VISITED VISITOR VISITORS
 VISITS VISOR VISORS VISTA VISTAS VISUAL VISUALS VITAL VITALS VITAMIN VITAMINS VIVID VIXEN VIXENS
 VOCAL VOCALS VODKA VODKAS VOGUE VOGUES VOICE VOICED VOICES VOICING VOID VOIDED VOIDING VOIDS VOLCANO
@@ -1288,7 +1309,8 @@ WRESTLES WRESTS WRETCH WRETCHES WRIGGLE WRIGGLES WRING WRINGS WRINKLE WRINKLES W
 WRITE WRITER WRITERS WRITES WRITHE WRITHED WRITHES WRITING WRITINGS WRITS WRITTEN WRONG WRONGED
 WRONGS WROTE WROUGHT WRUNG WRY
 YACHT YACHTED YACHTS YAK YAKKED YAKKING YAKS YAM YAMMER YAMMERS YAMS YANK YANKED YANKING YANKS YAP
-YAPPED YAPPING YAPS YARD YARDS YARN YARNS YAW YAWED YAWING YAWN YAWNED YAWNING YAWNS YAWS YEA YEAH
+YAPPED YAPPING YAPS YARD YARDS YARN YARNS YAW YAWED YAWING YAWN YAWNED YAWNING YAWNS YAWS YAY YEA
+YEAH
 YEAHS YEAR YEARLIES YEARLY YEARN YEARNED YEARNING YEARNS YEARS YEAS YEAST YEASTS YELL YELLED YELLING
 YELLOW YELLOWS YELLS YELP YELPED YELPING YELPS YEN YENS YEP YEPS YES YESES YESSED YESSING YET YETI
 YETIS YEW YEWS YIELD YIELDED YIELDS YIN YIP YIPPED YIPPING YIPS YODEL YODELED YODELS YOGA YOGI YOGIS

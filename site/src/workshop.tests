@@ -30,6 +30,13 @@ test "a friend who opens the copied link can find the message" {
   expect friend.is_visible("All 100 birds got through") and friend.is_visible("“COME HOME SOON”")
 }
 
+test "a day of the week can be hidden" {
+  tab = open_tab("/make")
+  tab.type(message_field, "See you on Friday")
+  tab.click("Wire the tower")
+  expect tab.texts(css(".reading")) == ["SEE", "YOU", "ON", "FRIDAY"]
+}
+
 test "there's no link while the tower and the field disagree" {
   tab = open_tab("/make")
   expect tab.is_visible("Copy the link")
@@ -282,6 +289,13 @@ test "every answer to a tower is accepted, though a link plans none of them" {
   }
 
   expect results == ["33 of", "66 of", "All", "66 of"].map(it => "{it} 100 birds got through")
+}
+
+test "a tower whose only answer is OK AD opens, and can be solved" {
+  tab = open_tab("/tower?plan=O1K1X2-A1D1Z2")
+  expect tab.texts(css(".score dd")) == ["0", "—", "2"]
+  tab.click("Switch 2")
+  expect tab.is_visible("“OK AD”") and tab.is_visible("All 100 birds got through")
 }
 
 test "either of two answers that tie saves the flock, and is quoted in its own words" {

@@ -15,6 +15,15 @@ Press a switch or a window to throw its circuit, or point at one to trace its ca
 
 Serve it at the top of a site, with index.html for every address that isn't a file. It's written in Stet, whose pages are experimental, and it has been tried only in Chromium.
 
+## Locks and steps
+
+- Any switch can be locked, on or off. A locked switch never moves, whatever is pressed, in whichever tab, so All lights on turns on only the others.
+- Locking a floor that has a tick puts an ordinary lock on every switch with a window there, lit or dark.
+- A step is a throw, All lights on or one change of the locks. A press that changes nothing isn't one, and nor is a hint. The last 50 can be undone, and a new one drops whatever could have been redone.
+- Undo and then Redo leaves the game just as it was. Neither takes back a hint or a best.
+- A lock is wrong if its switch stands the other way in the darkest answer that the hints lead to. Hint flags the lowest-numbered wrong lock that has no flag yet, and names a word only if there's none. From then on, the flag shows whenever that switch is locked the wrong way. Nothing but a hint tells whether a lock is right.
+- Locks, flags and steps are part of a tower's saved game. A game from before there were any opens as it was.
+
 ## The rules that it keeps
 
 ### Proved, for every tower and every setting

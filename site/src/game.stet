@@ -1,5 +1,6 @@
 // One person's attempt at a puzzle.
 import ./flock
+import ./locks { Locks, is_locked, no_locks, unlocked_on, with_lock, without_lock }
 import ./puzzle { Puzzle }
 import ./setting { Circuit, Setting, all_on, is_on, thrown }
 import ./tower { same_words_same_score }
@@ -8,6 +9,7 @@ import ./words
 pub type Game {
   pub readonly puzzle: Puzzle,
   pub readonly setting: Setting,
+  pub readonly locks: Locks,
   // The darkest answer that the player has found so far.
   pub readonly best: Setting?,
   // The floors, counted from the roof, whose darkest words the player has been told.
@@ -15,24 +17,29 @@ pub type Game {
 }
   // The switches never leave the settings that the puzzle's search went through.
   claim @setting < @puzzle.tower.setting_count()
+  // Only the tower's own switches are locked.
+  claim @locks < @puzzle.tower.setting_count()
   claim if @best is some(best) { @puzzle.is_answer(best) }
   // Whatever solves the tower is counted, whether or not anyone planned it.
   claim if @puzzle.tower.is_solved(@setting) {
     @best is some(best) and @puzzle.tower.darkness(best) >= @puzzle.tower.darkness(@setting)
   }
-  // This covers every move, even one that's added later.
+  // These cover every move, even one that's added later.
   claim every method { @keeps_best_of(old self) }
+  claim every method { @obeys_locks_of(old self) }
 
 // Starts a game, or takes one up again. What's passed in may have been edited in storage, so a
-// setting that the tower doesn't have is dropped, and so is a best that doesn't solve it.
+// setting or locks that the tower doesn't have are dropped, and so is a best that doesn't solve it.
 pub fn Game.new(
   puzzle: Puzzle,
   setting: Setting = all_on,
   best: Setting? = none,
   hinted: List<Int> = [],
+  locks: Locks = no_locks,
 ) -> Game {
   claim result.puzzle == puzzle and result.hinted == hinted
   claim result.setting == if setting < puzzle.tower.setting_count() { setting } else { all_on }
+  claim result.locks == if locks < puzzle.tower.setting_count() { locks } else { no_locks }
 
   // The best is the one that was saved, or the answer that the switches stand on, or none at all.
   claim if result.best is some(kept) { kept == best or kept == result.setting }
@@ -42,12 +49,19 @@ pub fn Game.new(
 
   start = if setting < puzzle.tower.setting_count() { setting } else { all_on }
   checked = if best is some(saved) and puzzle.is_answer(saved) { best } else { none }
-  Game { puzzle, setting: start, best: better_of(puzzle, checked, start), hinted }
+  locked = if locks < puzzle.tower.setting_count() { locks } else { no_locks }
+  Game { puzzle, setting: start, locks: locked, best: better_of(puzzle, checked, start), hinted }
 }
 
 // Taking a game up again changes nothing.
 pub proof fn resumes_as_it_was(game: Game) {
-  claim Game(game.puzzle, setting: game.setting, best: game.best, hinted: game.hinted) == game
+  claim Game(
+    game.puzzle,
+    setting: game.setting,
+    best: game.best,
+    hinted: game.hinted,
+    locks: game.locks,
+  ) == game
 }
 
 fn better_of(puzzle: Puzzle, best: Setting?, setting: Setting) -> Setting? {
@@ -56,29 +70,40 @@ fn better_of(puzzle: Puzzle, best: Setting?, setting: Setting) -> Setting? {
   if puzzle.tower.darkness(setting) > puzzle.tower.darkness(earlier) { setting } else { earlier }
 }
 
-// A switch that the tower doesn't have is ignored.
+// A switch that's locked is ignored, and so is one that the tower doesn't have.
 pub fn Game.throw(edit self, circuit: Circuit) {
   claim every other in 0..@puzzle.tower.switch_count {
-    (is_on(@setting, other) == is_on(old @setting, other)) == (other != circuit)
+    (is_on(@setting, other) == is_on(old @setting, other))
+      == (other != circuit or is_locked(@locks, other))
   }
 
   claim @setting
-    == if circuit < @puzzle.tower.switch_count {
+    == if circuit < @puzzle.tower.switch_count and not is_locked(@locks, circuit) {
       thrown(old @setting, circuit)
     } else {
       old @setting
     }
 
-  claim @hinted == old @hinted
+  claim @hinted == old @hinted and @locks == old @locks
 
+  if is_locked(@locks, circuit) { return }
   if circuit < @puzzle.tower.switch_count { @move_to(thrown(@setting, circuit)) }
 }
 
 pub fn Game.switch_all_on(edit self) {
-  claim @setting == all_on and @hinted == old @hinted
+  claim @setting == unlocked_on(old @setting, @locks)
+  claim @hinted == old @hinted and @locks == old @locks
 
-  @move_to(all_on)
+  @move_to(unlocked_on(@setting, @locks))
 }
+
+pub fn Game.lock(edit self, circuit: Circuit) {
+  if circuit < @puzzle.tower.switch_count { @locks = with_lock(@locks, circuit) }
+}
+
+pub fn Game.unlock(edit self, circuit: Circuit) { @locks = without_lock(@locks, circuit) }
+
+pub fn Game.unlock_all(edit self) { @locks = no_locks }
 
 fn Game.move_to(edit self, setting: Setting) {
   proved require setting < @puzzle.tower.setting_count()
@@ -96,6 +121,15 @@ pub spec fn Game.keeps_best_of(self, earlier: Game) -> Bool {
     } else {
       true
     }
+}
+
+// No move throws a switch that was locked.
+pub spec fn Game.obeys_locks_of(self, earlier: Game) -> Bool {
+  every circuit: Circuit {
+    if is_locked(earlier.locks, circuit) {
+      is_on(@setting, circuit) == is_on(earlier.setting, circuit)
+    }
+  }
 }
 
 pub fn Game.darkness(self) -> Int { @puzzle.tower.darkness(@setting) }

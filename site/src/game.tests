@@ -76,3 +76,42 @@ test "an answer that ties with the darkest lets every bird through, and needs no
   game = Game(puzzle_of("O1W1L1S2K2Y2-F1L1Y1A2I2R2"), setting: off([each(1, 2)]))
   expect game.birds() == 100 and game.next_hint() is none
 }
+
+// The switches that are locked, numbered from 1 as on the page.
+fn locked(game: Game) -> List<Int> {
+  List.filled_by(12, circuit => circuit + 1).filter(number => is_locked(game.locks, number - 1))
+}
+
+test "a locked switch stays as it is, on or off, until it's unlocked" {
+  start = each(all_on, off([2]))
+  var game = Game(puzzle_of(small_plan), setting: start)
+  game.lock(1)
+  game.throw(1)
+  expect game.setting == start and locked(game) == [2]
+  game.unlock(1)
+  game.throw(1)
+  expect game.setting != start and locked(game) == []
+}
+
+test "all lights on turns on only the unlocked switches, and keeps the locks" {
+  var game = Game(puzzle_of(small_plan), setting: off([2, 3, 4]))
+  game.lock(0)
+  game.lock(3)
+  game.switch_all_on()
+  expect game.setting == off([4]) and locked(game) == [1, 4]
+  game.unlock_all()
+  expect game.setting == off([4]) and locked(game) == []
+}
+
+test "an answer that's reached by all lights on counts as a best" {
+  var game = Game(puzzle_of(small_plan), setting: off([1, 4]))
+  game.lock(3)
+  game.switch_all_on()
+  expect game.best == off([4])
+}
+
+test "a switch that the tower doesn't have can't be locked, even in a saved game" {
+  var game = Game(puzzle_of(small_plan), locks: each(no_locks, with_lock(no_locks, 4)))
+  game.lock(4)
+  expect locked(game) == []
+}

@@ -1,18 +1,19 @@
 // What's saved of each game, and what a move does to it.
 import json { Json }
 import ./game { Game, resumes_as_it_was }
+import ./locks { Locks, is_locked, no_locks, unlocked_on, with_lock, without_lock }
 import ./plan
 import ./puzzle { Puzzle }
 import ./setting { Circuit, Setting, all_on, thrown }
 
 // Settings are saved in place of scores, so that each one is checked again when it's read.
-pub data SavedGame { setting: Setting = all_on, best: Setting? = none, hinted: List<Int> = [] }
+pub data SavedGame { setting: Setting = all_on, best: Setting? = none, hinted: List<Int> = [], locks: Locks = no_locks }
 SavedGame is Json
 
 // A game is filed under its tower's plan, so it can never be taken up on a different tower.
 pub type Saves = Map<Text, SavedGame>
 
-pub type Move = throw(Circuit) | switch_all_on | take_hint
+pub type Move = throw(Circuit) | switch_all_on | take_hint | lock(Circuit) | unlock(Circuit) | unlock_all
 
 pub fn read(text: Str) -> Saves? { json.try_decode<Saves>(text) else try salvage(text) }
 
@@ -31,6 +32,7 @@ pub fn resume(saves: Saves, puzzle: Puzzle) -> Game {
   claim result.puzzle == puzzle and result.hinted == saved.hinted
   claim result.setting
     == if saved.setting < puzzle.tower.setting_count() { saved.setting } else { all_on }
+  claim result.locks == if saved.locks < puzzle.tower.setting_count() { saved.locks } else { no_locks }
 
   // A best is neither made up nor lost.
   claim if result.best is some(best) { best == saved.best or best == result.setting }
@@ -39,18 +41,27 @@ pub fn resume(saves: Saves, puzzle: Puzzle) -> Game {
   }
 
   found = saves.get(plan.write(puzzle.tower)) else return Game(puzzle)
-  Game(puzzle, setting: found.setting, best: found.best, hinted: found.hinted)
+  Game(puzzle, setting: found.setting, best: found.best, hinted: found.hinted, locks: found.locks)
 }
 
 // What the player should see after a move.
 spec fn follows(after: Game, before: Game, move: Move) -> Bool {
   setting = match move {
+    :throw(circuit) if is_locked(before.locks, circuit) => before.setting
     :throw(circuit) if circuit < before.puzzle.tower.switch_count => thrown(before.setting, circuit)
-    :switch_all_on => all_on
+    :switch_all_on => unlocked_on(before.setting, before.locks)
     else => before.setting
   }
 
+  locks = match move {
+    :lock(circuit) if circuit < before.puzzle.tower.switch_count => with_lock(before.locks, circuit)
+    :unlock(circuit) => without_lock(before.locks, circuit)
+    :unlock_all => no_locks
+    else => before.locks
+  }
+
   after.setting == setting
+    and after.locks == locks
     and if move is :take_hint and before.next_hint() is some(row) {
       after.hinted == before.hinted + [row]
     } else {
@@ -62,6 +73,7 @@ spec fn follows(after: Game, before: Game, move: Move) -> Bool {
 pub fn make(edit saves: Saves, move: Move, puzzle: Puzzle) {
   claim follows(resume(saves, puzzle), resume(old saves, puzzle), move)
   claim resume(saves, puzzle).keeps_best_of(resume(old saves, puzzle))
+  claim resume(saves, puzzle).obeys_locks_of(resume(old saves, puzzle))
 
   // No other tower's game is touched.
   claim every key: Text {
@@ -73,6 +85,9 @@ pub fn make(edit saves: Saves, move: Move, puzzle: Puzzle) {
     :throw(circuit) => game.throw(circuit)
     :switch_all_on => game.switch_all_on()
     :take_hint => game.take_hint()
+    :lock(circuit) => game.lock(circuit)
+    :unlock(circuit) => game.unlock(circuit)
+    :unlock_all => game.unlock_all()
   }
 
   spec moved = game
@@ -80,6 +95,7 @@ pub fn make(edit saves: Saves, move: Move, puzzle: Puzzle) {
     setting: game.setting,
     best: game.best,
     hinted: game.hinted,
+    locks: game.locks,
   }
 
   proof resumes_as_it_was(moved)

@@ -107,6 +107,10 @@
   translate: -50%;
 }
 
+.window:not(.unlocked) .tag { display: flex; align-items: center; padding-inline: 0.15em; border-radius: 2px }
+.tag :global(svg) { flex: none; width: 1.1em; height: 1.1em; stroke-width: 3 }
+.locked :global(rect) { fill: currentColor }
+
 .window:not(.lit) :is(.tag, .glass) { --dimmed: color-mix(in srgb, var(--wire) 35%, var(--night)) }
 .window:not(.lit) .tag { color: var(--moonlight); background: var(--dimmed) }
 .window:not(.lit) .glass { border-color: var(--dimmed) }

@@ -2,6 +2,7 @@
 import icons { Icon }
 import ./birds { Flight, Waiting }
 import ./game { Game }
+import ./padlock { Padlock, padlock_on }
 import ./setting { Circuit, Setting, is_on }
 import ./tower { Floor, Tower, Window }
 import ./wiring
@@ -26,6 +27,7 @@ pub view Facade(game: Game, edit traced: Circuit?, on.throw: Circuit) {
             <Pane
               window={window}
               is_lit={is_on(game.setting, window.circuit)}
+              padlock={padlock_on(game, window.circuit)}
               class.traced={@traced == window.circuit}
               on.click={on.throw(window.circuit)}
               on.pointerenter={@traced = window.circuit}
@@ -48,19 +50,22 @@ pub view Facade(game: Game, edit traced: Circuit?, on.throw: Circuit) {
 }
 
 // Tab skips the windows, since the switchboard does the same job in far fewer stops.
-view Pane(window: Window, is_lit: Bool, ...button) {
+view Pane(window: Window, is_lit: Bool, padlock: Padlock, ...button) {
   live letter = "{Char(window.letter)}"
   live number = window.circuit + 1
 
   <button
-    class="plain window circuit-{@number}"
+    class="plain window circuit-{@number} {padlock.name}"
     class.lit={is_lit}
     tabindex="-1"
-    aria-label="{@letter}, {if is_lit { "lit" } else { "dark" }}, on switch {@number}"
+    aria-label="{@letter}, {if is_lit { "lit" } else { "dark" }}, on switch {@number}{padlock.told}"
     ...
   >
     <span class="glass">{@letter}</span>
-    <span class="tag">"{@number}"</span>
+    <span class="tag">
+      if padlock != :unlocked { <Icon name={padlock.icon}/> }
+      "{@number}"
+    </span>
   </button>
 }
 

@@ -1,3 +1,4 @@
+import test_tabs { BrowserTab, css }
 import ./plan
 import ./puzzle { Puzzle }
 import ./setting { Setting, all_on, thrown }
@@ -20,3 +21,15 @@ pub fn off(switches: [Int]) -> Setting {
   for number in switches { setting = thrown(setting, number - 1) }
   setting
 }
+
+// Presses each of the keys, which have spaces between them.
+pub fn press_each(tab: BrowserTab, keys: Str) {
+  for key in keys.words() { tab.press(key) }
+}
+
+// These read the page, and put spaces between what they find.
+pub fn shown(tab: BrowserTab, selector: Str) -> Text { tab.texts(css(selector)).join(" ") }
+
+pub fn shown_off(tab: BrowserTab) -> Text { shown(tab, "[aria-checked=false]") }
+
+pub fn shown_locked(tab: BrowserTab) -> Text { shown(tab, ".switch:not(.unlocked) .lever") }

@@ -1,6 +1,7 @@
 // What every screen has round it.
 import icons { Icon }
 import router
+import widgets/toasts { ToastList }
 import ./birds { Emblem }
 import ./help { Help }
 import ./scenery { Sky }
@@ -40,6 +41,7 @@ pub view Layout(children: view()) {
       </nav>
     </header>
     children()
+    <ToastList/>
     if @shows_help { <Help on.close={close_help()}/> }
   </div>
 }

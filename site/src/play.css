@@ -1,3 +1,16 @@
 .clue { color: var(--mist); font-style: italic; overflow-wrap: anywhere }
 .clue b { font-style: normal; font-weight: 400; color: var(--lamp) }
-.tools { display: flex; justify-content: center; gap: 0.5rem }
+.tools { display: flex; justify-content: center }
+
+/* Each icon is above its words, so that all the tools fit on one row of a phone. */
+.tools button {
+  flex: 0 1 4.75rem;
+  flex-direction: column;
+  gap: 0.15rem;
+  min-width: max-content;
+  height: auto;
+  padding: 0.2rem;
+  font-size: 0.75rem;
+  line-height: 1;
+  touch-action: manipulation;
+}

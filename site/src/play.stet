@@ -1,28 +1,33 @@
 // The screen on which a tower is played.
 import icons { Icon }
 import widgets/shortcuts { Command }
+import widgets/toasts
 import ./facade { Facade }
 import ./game { Game }
+import ./locks { is_locked, no_locks, unlocked_on }
 import ./progress
 import ./report { Banner, Report, Score }
 import ./saves { Move }
 import ./season { Night }
-import ./setting { Circuit, all_on }
+import ./setting { Circuit }
 import ./stage { Stage }
 import ./switchboard { Switchboard }
 
 // The keyboard's top row has just enough keys for twelve switches.
 const switch_keys = ["1", "2", "3", "4", "5", "6", "7", "8", "9", "0", "-", "="]
 
-fn commands_for(switch_count: Int) -> List<Command<Move>> {
+fn commands_for(game: Game) -> List<Command<Move>> {
   var commands: List<Command<Move>> = [
     Command { id: :take_hint, label: "Hint", keys: "h" },
     Command { id: :switch_all_on, label: "All lights on", keys: "r" },
+    Command { id: :unlock_all, label: "Unlock all", keys: "u" },
   ]
 
-  for circuit in 0..switch_count {
+  for circuit in 0..game.puzzle.tower.switch_count {
     keys = switch_keys[circuit]
     commands.push(Command { id: :throw(circuit), label: "Switch {circuit + 1}", keys })
+    id: Move = if is_locked(game.locks, circuit) { :unlock(circuit) } else { :lock(circuit) }
+    commands.push(Command { id, label: "Lock switch {circuit + 1}", keys: "l {keys}" })
   }
 
   commands
@@ -31,11 +36,17 @@ fn commands_for(switch_count: Int) -> List<Command<Move>> {
 // The children say where to go next, and are shown once the tower has been solved.
 pub view Play(night: Night, eyebrow: Str, children: view()) {
   live game = progress.game_of(night.puzzle)
-  live commands = commands_for(night.puzzle.tower.switch_count)
+  live commands = commands_for(@game)
   var listener = shortcuts.Listener()
   var traced: Circuit? = none
 
-  fn make(move: Move) { progress.make(move, night.puzzle) }
+  // The locks are read after the move, which catches up with whatever another tab has done.
+  fn make(move: Move) {
+    progress.make(move, night.puzzle)
+    if move is :throw(circuit) and is_locked(@game.locks, circuit) {
+      toasts.show("Switch {circuit + 1} is locked.", duration: 3s)
+    }
+  }
 
   // A key that's held down repeats, which would make its lights flicker.
   fn press(key: KeyEvent) {
@@ -60,7 +71,7 @@ pub view Play(night: Night, eyebrow: Str, children: view()) {
       <Banner game={@game}/>
     }
     view controls() {
-      <Switchboard game={@game} traced={edit @traced} on.throw={make(:throw(value))}/>
+      <Switchboard game={@game} traced={edit @traced} on.move={make(value)}/>
       <Tools game={@game} on.move={make(value)}/>
       <Score game={@game}/>
       <Report game={@game} afterword={night.afterword}/>
@@ -71,17 +82,26 @@ pub view Play(night: Night, eyebrow: Str, children: view()) {
 
 view Tools(game: Game, on.move: Move) {
   <div class="tools">
-    <button
-      class="ghost small"
-      disabled={game.setting == all_on}
+    <Tool icon={icons.lock_open} disabled={game.locks == no_locks} on.click={on.move(:unlock_all)}>
+      "Unlock all"
+    </Tool>
+    <Tool
+      icon={icons.rotate_ccw}
+      disabled={game.setting == unlocked_on(game.setting, game.locks)}
       on.click={on.move(:switch_all_on)}
     >
-      <Icon name={icons.rotate_ccw}/>
       "All lights on"
-    </button>
-    <button class="ghost small" disabled={game.next_hint() is none} on.click={on.move(:take_hint)}>
-      <Icon name={icons.flashlight}/>
+    </Tool>
+    <Tool
+      icon={icons.flashlight}
+      disabled={game.next_hint() is none}
+      on.click={on.move(:take_hint)}
+    >
       "Hint"
-    </button>
+    </Tool>
   </div>
+}
+
+view Tool(icon: icons.Drawing, children: view(), ...button) {
+  <button class="ghost small" ...><Icon name={icon}/>children()</button>
 }

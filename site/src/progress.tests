@@ -61,3 +61,12 @@ test "the game can be played when nothing can be saved" {
   for number in [2, 4] { tab.click("Switch {number}") }
   expect tab.is_visible("All 100 birds got through")
 }
+
+test "a tab that slept through another's lock obeys it, and says so" {
+  tab = open_tab("/")
+  tab.store(:local, "games", "\{\"{first_plan}\":\{\"setting\":2,\"locks\":2}}", is_heard: false)
+  target = each("Switch 2", "Lock switch 2")
+  tab.click(target)
+  expect tab.name_of(css("[aria-checked=false]")) == "Switch 2, locked"
+  expect tab.is_visible("Switch 2 is locked.") == (target == "Switch 2")
+}

@@ -5,18 +5,23 @@
   gap: 0.4rem;
 }
 
-.breaker {
-  display: block;
-  padding: 0.35rem;
+.switch {
+  display: grid;
   border-radius: 9px;
   background: linear-gradient(#2a3266, #1b2149);
   box-shadow: inset 0 1px #ffffff22, 0 2px 3px #00000066;
-  cursor: pointer;
-  touch-action: manipulation;
-  user-select: none;
 }
 
-.traced { box-shadow: 0 0 0 2px var(--wire) }
+.breaker, .padlock { cursor: pointer; touch-action: manipulation; user-select: none }
+.breaker { display: block; padding: 0.35rem 0.35rem 0.2rem; border-radius: 9px 9px 0 0 }
+
+.padlock { display: grid; place-content: center; height: 1.5rem; border-radius: 0 0 9px 9px; color: var(--mist) }
+.padlock :global(svg) { width: 0.95rem; height: 0.95rem }
+.padlock:hover { background: #ffffff14 }
+.padlock[aria-pressed="true"] { forced-color-adjust: none; color: var(--night); background: var(--moonlight) }
+.locked :global(rect) { fill: currentColor }
+
+.switch:has(.traced) { box-shadow: 0 0 0 2px var(--wire) }
 
 /* A lever is drawn with backgrounds alone, which a high-contrast theme would remove. */
 .slot {

@@ -1,8 +1,9 @@
 /* Everything is measured in cells. A cell is as wide as lets the tower fit the scene both ways. */
 .facade {
   --sign-width: clamp(5.4rem, 22cqw, 11rem);
+  --margin: calc(var(--sign-width) + var(--word-lock-width));
   --cell: min(
-    (100cqw - var(--sign-width) - 0.75rem) / (var(--columns) + 0.4),
+    (100cqw - var(--margin) - 0.75rem) / (var(--columns) + 0.4),
     max(2.2rem, var(--headroom) / (var(--floors) * 1.25 + var(--columns) * 0.22 + 1.4)),
     max(3.3rem, 7dvh)
   );
@@ -14,7 +15,7 @@
   justify-items: center;
   min-height: 84%;
   width: calc(var(--cell) * (var(--columns) + 0.4));
-  margin-right: var(--sign-width);
+  margin-right: var(--margin);
   clip-path: inset(-100vh -200vw 0);
 }
 
@@ -109,7 +110,6 @@
 
 .window:not(.unlocked) .tag { display: flex; align-items: center; padding-inline: 0.15em; border-radius: 2px }
 .tag :global(svg) { flex: none; width: 1.1em; height: 1.1em; stroke-width: 3 }
-.locked :global(rect) { fill: currentColor }
 
 .window:not(.lit) :is(.tag, .glass) { --dimmed: color-mix(in srgb, var(--wire) 35%, var(--night)) }
 .window:not(.lit) .tag { color: var(--moonlight); background: var(--dimmed) }
@@ -138,7 +138,7 @@
 
 .sign {
   position: absolute;
-  inset: 0 auto 0 calc(100% + var(--cell) * 0.2);
+  inset: 0 auto 0 calc(100% + var(--cell) * 0.2 + var(--word-lock-width));
   display: flex;
   flex-wrap: wrap;
   align-content: center;

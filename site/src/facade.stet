@@ -8,7 +8,8 @@ import ./tower { Floor, Tower, Window }
 import ./wiring
 
 // `traced` is the circuit that the player is pointing at, here or on the switchboard.
-pub view Facade(game: Game, edit traced: Circuit?, on.throw: Circuit) {
+// `beside` is drawn at the end of each floor, and is given its row.
+pub view Facade(game: Game, edit traced: Circuit?, beside: view(Int), on.throw: Circuit) {
   live tower = game.puzzle.tower
   live lit_share = 1.0 - F64(game.darkness()) / F64(@tower.window_count())
 
@@ -35,6 +36,7 @@ pub view Facade(game: Game, edit traced: Circuit?, on.throw: Circuit) {
             />
           }
           <Reading floor={floor} setting={game.setting} hint={game.hint(i)}/>
+          beside(i)
         </div>
       }
       if @traced is some(circuit) { <Cable tower={@tower} circuit={circuit}/> }

@@ -1,6 +1,6 @@
 // One person's attempt at a puzzle.
 import ./flock
-import ./locks { Locks, is_locked, no_locks, unlocked_on, with_lock, without_lock }
+import ./locks { Locks, is_locked, no_locks, unlocked_on, with_floor, with_lock, without_lock }
 import ./puzzle { Puzzle }
 import ./setting { Circuit, Setting, all_on, is_on, thrown }
 import ./tower { same_words_same_score }
@@ -99,6 +99,12 @@ pub fn Game.switch_all_on(edit self) {
 
 pub fn Game.lock(edit self, circuit: Circuit) {
   if circuit < @puzzle.tower.switch_count { @locks = with_lock(@locks, circuit) }
+}
+
+// A floor that doesn't spell a word is ignored. Another tab may have just spoiled it.
+pub fn Game.lock_word(edit self, row: Int) {
+  floor = @puzzle.tower.floors.get(row) else return
+  if floor.spells_word(@setting) { @locks = with_floor(@locks, floor) }
 }
 
 pub fn Game.unlock(edit self, circuit: Circuit) { @locks = without_lock(@locks, circuit) }

@@ -115,3 +115,15 @@ test "a switch that the tower doesn't have can't be locked, even in a saved game
   game.lock(4)
   expect locked(game) == []
 }
+
+test "locking a word adds its floor's switches, lit or dark, and any other row adds none" {
+  var game = Game(puzzle_of("C1A1T1S2-D1O1X3X2-A1X3X3X3"), setting: off([2]))
+  for row in [-1, 1, 2, 3] { game.lock_word(row) }
+  expect locked(game) == []
+  game.lock_word(0)
+  expect locked(game) == [1, 2]
+  game.unlock(0)
+  game.lock(2)
+  game.lock_word(0)
+  expect locked(game) == [1, 2, 3]
+}

@@ -1,5 +1,6 @@
 // Which of a tower's switches are locked.
 import ./setting { Circuit, Setting, is_on, max_switches }
+import ./tower { Floor }
 
 // There's one bit for each circuit, as in a setting, which is set while its switch is locked.
 pub type Locks = Int where 0 <= it < 1 << max_switches
@@ -24,6 +25,17 @@ pub fn without_lock(locks: Locks, circuit: Circuit) -> Locks {
   }
 
   locks & ~(1 << circuit)
+}
+
+pub fn with_floor(locks: Locks, floor: Floor) -> Locks {
+  claim every circuit: Circuit {
+    is_locked(result, circuit)
+      == (is_locked(locks, circuit) or floor.windows.any(window => window.circuit == circuit))
+  }
+
+  var all = locks
+  for window in floor.windows { all = with_lock(all, window.circuit) }
+  all
 }
 
 // The setting with every switch turned on, apart from those that are locked off.

@@ -58,3 +58,39 @@ test "locks outlast All lights on and a reload, on the season, the nights and li
   tab.click("Unlock all")
   expect shown_off(tab) == "3" and shown_locked(tab) == "" and tab.is_enabled("All lights on")
 }
+
+test "locking a word locks just the switches on its floor, and the others still move" {
+  tab = open_tab("/night/3")
+  tab.click("Switch 3")
+  expect shown(tab, ".reading") == "WALKER SAFELY BALMY FATHER STAIRS"
+  expect tab.is_visible("30 of 100 birds got through")
+  tab.click("Lock BALMY")
+  expect shown_locked(tab) == "2 3 4 6" and tab.is_visible("BALMY is locked")
+  tab.click("Switch 6, locked")
+  tab.press("6")
+  tab.click("M, lit, on switch 6, locked")
+  expect shown_off(tab) == "3"
+  tab.click("Switch 1")
+  expect shown(tab, ".reading") == "WE SAFELY BALMY FATHER STARS"
+  expect tab.is_visible("55 of 100 birds got through")
+  tab.click("Lock switch 4")
+  expect shown_locked(tab) == "2 3 6" and tab.is_visible("Lock BALMY")
+}
+
+test "a word and a switch can be locked by a finger, and from the keyboard's focus" {
+  tab = open_tab("/night/3")
+  tab.tap("Switch 3")
+  tab.tap("Lock BALMY")
+  tab.tap("Lock switch 5")
+  expect shown_locked(tab) == "2 3 4 5 6"
+  tab.tap("Unlock all")
+  tab.press_in("Lock BALMY", "enter")
+  expect shown_locked(tab) == "2 3 4 6" and tab.is_focused("BALMY is locked")
+  tab.press_in("Lock switch 3", "space")
+  expect shown_locked(tab) == "2 4 6" and shown_off(tab) == "3"
+}
+
+test "the workshop's preview has nothing to lock" {
+  tab = open_tab("/make")
+  expect tab.count(css(".spelled")) == 5 and tab.count(css(".word-lock, .padlock")) == 0
+}

@@ -5,6 +5,7 @@ import widgets/toasts
 import ./facade { Facade }
 import ./game { Game }
 import ./locks { is_locked, no_locks, unlocked_on }
+import ./padlock { WordLock }
 import ./progress
 import ./report { Banner, Report, Score }
 import ./saves { Move }
@@ -67,7 +68,9 @@ pub view Play(night: Night, eyebrow: Str, children: view()) {
       }
     }
     view tower() {
-      <Facade game={@game} traced={edit @traced} on.throw={make(:throw(value))}/>
+      <Facade game={@game} traced={edit @traced} on.throw={make(:throw(value))}>
+        view beside(row) { <WordLock game={@game} row={row} on.lock={make(:lock_word(row))}/> }
+      </Facade>
       <Banner game={@game}/>
     }
     view controls() {

@@ -1,7 +1,7 @@
 // What's saved of each game, and what a move does to it.
 import json { Json }
 import ./game { Game, resumes_as_it_was }
-import ./locks { Locks, is_locked, no_locks, unlocked_on, with_lock, without_lock }
+import ./locks { Locks, is_locked, no_locks, unlocked_on, with_floor, with_lock, without_lock }
 import ./plan
 import ./puzzle { Puzzle }
 import ./setting { Circuit, Setting, all_on, thrown }
@@ -13,7 +13,7 @@ SavedGame is Json
 // A game is filed under its tower's plan, so it can never be taken up on a different tower.
 pub type Saves = Map<Text, SavedGame>
 
-pub type Move = throw(Circuit) | switch_all_on | take_hint | lock(Circuit) | unlock(Circuit) | unlock_all
+pub type Move = throw(Circuit) | switch_all_on | take_hint | lock(Circuit) | lock_word(row: Int) | unlock(Circuit) | unlock_all
 
 pub fn read(text: Str) -> Saves? { json.try_decode<Saves>(text) else try salvage(text) }
 
@@ -55,6 +55,7 @@ spec fn follows(after: Game, before: Game, move: Move) -> Bool {
 
   locks = match move {
     :lock(circuit) if circuit < before.puzzle.tower.switch_count => with_lock(before.locks, circuit)
+    :lock_word(row) if before.puzzle.tower.floors.get(row) is some(floor) and floor.spells_word(before.setting) => with_floor(before.locks, floor)
     :unlock(circuit) => without_lock(before.locks, circuit)
     :unlock_all => no_locks
     else => before.locks
@@ -86,6 +87,7 @@ pub fn make(edit saves: Saves, move: Move, puzzle: Puzzle) {
     :switch_all_on => game.switch_all_on()
     :take_hint => game.take_hint()
     :lock(circuit) => game.lock(circuit)
+    :lock_word(row) => game.lock_word(row)
     :unlock(circuit) => game.unlock(circuit)
     :unlock_all => game.unlock_all()
   }

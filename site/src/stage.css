@@ -1,10 +1,14 @@
 /* On a phone the brief, the scene and the controls are stacked. */
 .stage {
   --headroom: calc(100svh - 25rem);
+  --word-lock-width: 0px;
   display: grid;
   outline: none;
   grid-template: "brief" auto "scene" auto "controls" 1fr / minmax(0, 1fr);
 }
+
+/* The workshop's stage isn't a game, and has no locks. */
+#game { --word-lock-width: clamp(1.1rem, 3vw, 1.6rem) }
 
 .brief { grid-area: brief; z-index: 1; display: grid; gap: 0.2rem; padding: 0.25rem 1rem }
 .brief :global(h1) { font-size: clamp(1.5rem, 3vw, 2.2rem); line-height: 1.1 }

@@ -19,7 +19,6 @@
 .padlock :global(svg) { width: 0.95rem; height: 0.95rem }
 .padlock:hover { background: #ffffff14 }
 .padlock[aria-pressed="true"] { forced-color-adjust: none; color: var(--night); background: var(--moonlight) }
-.locked :global(rect) { fill: currentColor }
 
 .switch:has(.traced) { box-shadow: 0 0 0 2px var(--wire) }
 

@@ -1,5 +1,6 @@
 // One person's attempt at a puzzle.
 import ./flock
+import ./history { History, Position, is_step }
 import ./locks { Locks, is_locked, no_locks, unlocked_on, with_floor, with_lock, without_lock }
 import ./puzzle { Puzzle }
 import ./setting { Circuit, Setting, all_on, is_on, thrown }
@@ -14,6 +15,7 @@ pub type Game {
   pub readonly best: Setting?,
   // The floors, counted from the roof, whose darkest words the player has been told.
   pub readonly hinted: List<Int>,
+  pub readonly history: History,
 }
   // The switches never leave the settings that the puzzle's search went through.
   claim @setting < @puzzle.tower.setting_count()
@@ -24,22 +26,33 @@ pub type Game {
   claim if @puzzle.tower.is_solved(@setting) {
     @best is some(best) and @puzzle.tower.darkness(best) >= @puzzle.tower.darkness(@setting)
   }
+  // Undo and Redo go a step at a time, and never to a better answer than the best.
+  claim @history.fits(Position { setting: @setting, locks: @locks })
+  claim could_be_played(@puzzle, @best, @history)
   // These cover every move, even one that's added later.
   claim every method { @keeps_best_of(old self) }
   claim every method { @obeys_locks_of(old self) }
 
 // Starts a game, or takes one up again. What's passed in may have been edited in storage, so a
-// setting or locks that the tower doesn't have are dropped, and so is a best that doesn't solve it.
+// setting or locks that the tower doesn't have are dropped, and so is a best that doesn't solve it,
+// or a history that couldn't have been played.
 pub fn Game.new(
   puzzle: Puzzle,
   setting: Setting = all_on,
   best: Setting? = none,
   hinted: List<Int> = [],
   locks: Locks = no_locks,
+  history: History = History {},
 ) -> Game {
   claim result.puzzle == puzzle and result.hinted == hinted
   claim result.setting == if setting < puzzle.tower.setting_count() { setting } else { all_on }
   claim result.locks == if locks < puzzle.tower.setting_count() { locks } else { no_locks }
+  claim result.history
+    == if history.fits(result.position()) and could_be_played(puzzle, result.best, history) {
+      history
+    } else {
+      History {}
+    }
 
   // The best is the one that was saved, or the answer that the switches stand on, or none at all.
   claim if result.best is some(kept) { kept == best or kept == result.setting }
@@ -50,7 +63,22 @@ pub fn Game.new(
   start = if setting < puzzle.tower.setting_count() { setting } else { all_on }
   checked = if best is some(saved) and puzzle.is_answer(saved) { best } else { none }
   locked = if locks < puzzle.tower.setting_count() { locks } else { no_locks }
-  Game { puzzle, setting: start, locks: locked, best: better_of(puzzle, checked, start), hinted }
+  better = better_of(puzzle, checked, start)
+  is_sound = history.fits(Position { setting: start, locks: locked })
+    and could_be_played(puzzle, better, history)
+  steps = if is_sound { history } else { History {} }
+  Game { puzzle, setting: start, locks: locked, best: better, hinted, history: steps }
+}
+
+fn could_be_played(puzzle: Puzzle, best: Setting?, history: History) -> Bool {
+  history.earlier.all(position => could_be_reached(puzzle, best, position))
+    and history.later.all(position => could_be_reached(puzzle, best, position))
+}
+
+fn could_be_reached(puzzle: Puzzle, best: Setting?, position: Position) -> Bool {
+  position.setting < puzzle.tower.setting_count()
+    and position.locks < puzzle.tower.setting_count()
+    and better_of(puzzle, best, position.setting) == best
 }
 
 // Taking a game up again changes nothing.
@@ -61,6 +89,7 @@ pub proof fn resumes_as_it_was(game: Game) {
     best: game.best,
     hinted: game.hinted,
     locks: game.locks,
+    history: game.history,
   ) == game
 }
 
@@ -98,24 +127,47 @@ pub fn Game.switch_all_on(edit self) {
 }
 
 pub fn Game.lock(edit self, circuit: Circuit) {
-  if circuit < @puzzle.tower.switch_count { @locks = with_lock(@locks, circuit) }
+  if circuit < @puzzle.tower.switch_count { @set_locks(with_lock(@locks, circuit)) }
 }
 
 // A floor that doesn't spell a word is ignored. Another tab may have just spoiled it.
 pub fn Game.lock_word(edit self, row: Int) {
   floor = @puzzle.tower.floors.get(row) else return
-  if floor.spells_word(@setting) { @locks = with_floor(@locks, floor) }
+  if floor.spells_word(@setting) { @set_locks(with_floor(@locks, floor)) }
 }
 
-pub fn Game.unlock(edit self, circuit: Circuit) { @locks = without_lock(@locks, circuit) }
+pub fn Game.unlock(edit self, circuit: Circuit) { @set_locks(without_lock(@locks, circuit)) }
 
-pub fn Game.unlock_all(edit self) { @locks = no_locks }
+pub fn Game.unlock_all(edit self) { @set_locks(no_locks) }
 
 fn Game.move_to(edit self, setting: Setting) {
   proved require setting < @puzzle.tower.setting_count()
+  proved require setting == @setting or is_step(@position(), Position { setting, locks: @locks })
 
+  @history.record(@position(), Position { setting, locks: @locks })
   @setting = setting
   @best = better_of(@puzzle, @best, setting)
+}
+
+fn Game.set_locks(edit self, locks: Locks) {
+  proved require locks < @puzzle.tower.setting_count()
+
+  @history.record(@position(), Position { setting: @setting, locks })
+  @locks = locks
+}
+
+pub fn Game.position(self) -> Position { Position { setting: @setting, locks: @locks } }
+
+pub fn Game.undo(edit self) {
+  before = @history.undo(@position()) else return
+  @setting = before.setting
+  @locks = before.locks
+}
+
+pub fn Game.redo(edit self) {
+  after = @history.redo(@position()) else return
+  @setting = after.setting
+  @locks = after.locks
 }
 
 // No move loses the player's best score, or credits them with a setting that they didn't reach.

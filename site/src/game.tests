@@ -127,3 +127,53 @@ test "locking a word adds its floor's switches, lit or dark, and any other row a
   game.lock_word(0)
   expect locked(game) == [1, 2, 3]
 }
+
+test "undo puts back the switches and the locks, and keeps the best and the hints" {
+  var game = Game(puzzle_of(small_plan))
+  game.throw(3)
+  game.take_hint()
+  game.lock_word(0)
+  end = copy game
+  game.undo()
+  expect game.setting == off([4]) and locked(game) == []
+  for _ in 0..2 { game.undo() }
+  expect game.setting == all_on and game.best == off([4]) and game.hint(0) == "PAN"
+  for _ in 0..3 { game.redo() }
+  expect game == end
+}
+
+test "a press that changes nothing isn't a step, and leaves what can be redone" {
+  var game = Game(puzzle_of(small_plan), setting: off([4]))
+  game.unlock_all()
+  game.unlock(0)
+  expect game.history == History {}
+  game.lock_word(0)
+  game.unlock_all()
+  game.undo()
+  before = copy game
+  game.throw(0)
+  game.switch_all_on()
+  game.lock(0)
+  game.lock_word(1)
+  expect game == before and game.history.later.size == 1
+}
+
+test "saved steps that couldn't have been taken are dropped, and the rest of the game is kept" {
+  locks = with_lock(no_locks, 0)
+  (path, is_kept) = each<(List<Position>, Bool)>(
+    ([Position { setting: off([2]), locks }], true),
+    ([Position { setting: all_on, locks }], false),    // It changes nothing.
+    ([Position { setting: off([1]), locks }], false),  // These three move a locked switch.
+    ([Position { setting: off([1]), locks: no_locks }], false),
+    ([Position { setting: off([1]), locks }, Position { setting: off([2]), locks }], false),
+    ([Position { setting: off([5]), locks }], false),  // The tower has four switches.
+    ([Position { setting: all_on, locks: with_lock(locks, 4) }], false),
+    ([Position { setting: off([4]), locks }], false),  // It would have been a best.
+    (List.filled_by(50, i => Position { setting: off([2 + i % 2]), locks }), true),
+    (List.filled_by(51, i => Position { setting: off([2 + i % 2]), locks }), false),
+  )
+
+  history = each(History { earlier: path }, History { later: path })
+  game = Game(puzzle_of(small_plan), locks: locks, history: history)
+  expect locked(game) == [1] and game.history == if is_kept { history } else { History {} }
+}

@@ -69,7 +69,9 @@ pub view Play(night: Night, eyebrow: Str, children: view()) {
     }
     view tower() {
       <Facade game={@game} traced={edit @traced} on.throw={make(:throw(value))}>
-        view beside(row) { <WordLock game={@game} row={row} on.lock={make(:lock_word(row))}/> }
+        view beside(row) {
+          <WordLock game={@game} row={row} on.lock={make(:lock_word(row))}/>
+        }
       </Facade>
       <Banner game={@game}/>
     }

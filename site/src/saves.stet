@@ -1,19 +1,36 @@
 // What's saved of each game, and what a move does to it.
 import json { Json }
 import ./game { Game, resumes_as_it_was }
+import ./history { History, Position }
 import ./locks { Locks, is_locked, no_locks, unlocked_on, with_floor, with_lock, without_lock }
 import ./plan
 import ./puzzle { Puzzle }
 import ./setting { Circuit, Setting, all_on, thrown }
 
 // Settings are saved in place of scores, so that each one is checked again when it's read.
-pub data SavedGame { setting: Setting = all_on, best: Setting? = none, hinted: List<Int> = [], locks: Locks = no_locks }
+pub data SavedGame {
+  setting: Setting = all_on,
+  best: Setting? = none,
+  hinted: List<Int> = [],
+  locks: Locks = no_locks,
+  history: History = History {},
+}
+
 SavedGame is Json
 
 // A game is filed under its tower's plan, so it can never be taken up on a different tower.
 pub type Saves = Map<Text, SavedGame>
 
-pub type Move = throw(Circuit) | switch_all_on | take_hint | lock(Circuit) | lock_word(row: Int) | unlock(Circuit) | unlock_all
+pub type Move =
+  | throw(Circuit)
+  | switch_all_on
+  | take_hint
+  | lock(Circuit)
+  | lock_word(row: Int)
+  | unlock(Circuit)
+  | unlock_all
+  | undo
+  | redo
 
 pub fn read(text: Str) -> Saves? { json.try_decode<Saves>(text) else try salvage(text) }
 
@@ -32,7 +49,8 @@ pub fn resume(saves: Saves, puzzle: Puzzle) -> Game {
   claim result.puzzle == puzzle and result.hinted == saved.hinted
   claim result.setting
     == if saved.setting < puzzle.tower.setting_count() { saved.setting } else { all_on }
-  claim result.locks == if saved.locks < puzzle.tower.setting_count() { saved.locks } else { no_locks }
+  claim result.locks
+    == if saved.locks < puzzle.tower.setting_count() { saved.locks } else { no_locks }
 
   // A best is neither made up nor lost.
   claim if result.best is some(best) { best == saved.best or best == result.setting }
@@ -41,11 +59,20 @@ pub fn resume(saves: Saves, puzzle: Puzzle) -> Game {
   }
 
   found = saves.get(plan.write(puzzle.tower)) else return Game(puzzle)
-  Game(puzzle, setting: found.setting, best: found.best, hinted: found.hinted, locks: found.locks)
+  Game(
+    puzzle,
+    setting: found.setting,
+    best: found.best,
+    hinted: found.hinted,
+    locks: found.locks,
+    history: found.history,
+  )
 }
 
-// What the player should see after a move.
-spec fn follows(after: Game, before: Game, move: Move) -> Bool {
+// Where a move should leave the switches and the locks.
+spec fn position_after(before: Game, move: Move) -> Position {
+  if move is :undo { return before.history.earlier.last() else before.position() }
+  if move is :redo { return before.history.later.last() else before.position() }
   setting = match move {
     :throw(circuit) if is_locked(before.locks, circuit) => before.setting
     :throw(circuit) if circuit < before.puzzle.tower.switch_count => thrown(before.setting, circuit)
@@ -55,14 +82,32 @@ spec fn follows(after: Game, before: Game, move: Move) -> Bool {
 
   locks = match move {
     :lock(circuit) if circuit < before.puzzle.tower.switch_count => with_lock(before.locks, circuit)
-    :lock_word(row) if before.puzzle.tower.floors.get(row) is some(floor) and floor.spells_word(before.setting) => with_floor(before.locks, floor)
+    :lock_word(row)
+      if before.puzzle.tower.floors.get(row) is some(floor) and floor.spells_word(before.setting) =>
+        with_floor(before.locks, floor)
     :unlock(circuit) => without_lock(before.locks, circuit)
     :unlock_all => no_locks
     else => before.locks
   }
 
-  after.setting == setting
-    and after.locks == locks
+  Position { setting, locks }
+}
+
+// One step has gone from those that can be undone to those that can be redone, and none is lost.
+spec fn is_one_undo_from(undone: Game, done: Game) -> Bool {
+  done.history.earlier == undone.history.earlier + [undone.position()]
+    and undone.history.later == done.history.later + [done.position()]
+    and undone.best == done.best
+}
+
+// What the player should see after a move.
+spec fn follows(after: Game, before: Game, move: Move) -> Bool {
+  after.position() == position_after(before, move)
+    and match move {
+      :undo if not before.history.earlier.is_empty() => is_one_undo_from(after, before)
+      :redo if not before.history.later.is_empty() => is_one_undo_from(before, after)
+      else => after.history.records(before.history, before.position(), after.position())
+    }
     and if move is :take_hint and before.next_hint() is some(row) {
       after.hinted == before.hinted + [row]
     } else {
@@ -90,6 +135,8 @@ pub fn make(edit saves: Saves, move: Move, puzzle: Puzzle) {
     :lock_word(row) => game.lock_word(row)
     :unlock(circuit) => game.unlock(circuit)
     :unlock_all => game.unlock_all()
+    :undo => game.undo()
+    :redo => game.redo()
   }
 
   spec moved = game
@@ -98,8 +145,21 @@ pub fn make(edit saves: Saves, move: Move, puzzle: Puzzle) {
     best: game.best,
     hinted: game.hinted,
     locks: game.locks,
+    history: game.history,
   }
 
   proof resumes_as_it_was(moved)
   prove resume(saves, puzzle) == moved
+}
+
+pub proof fn undo_takes_back_a_step(start: Game, move: Move, moved: Game, undone: Game) {
+  require move is not :undo and follows(moved, start, move) and moved.position() != start.position()
+  require follows(undone, moved, :undo)
+  claim undone.setting == start.setting and undone.locks == start.locks
+}
+
+pub proof fn undo_then_redo_changes_nothing(start: Game, undone: Game, redone: Game) {
+  require not start.history.earlier.is_empty() and redone.puzzle == start.puzzle
+  require follows(undone, start, :undo) and follows(redone, undone, :redo)
+  claim redone == start
 }

@@ -22,6 +22,11 @@ fn commands_for(game: Game) -> List<Command<Move>> {
     Command { id: :take_hint, label: "Hint", keys: "h" },
     Command { id: :switch_all_on, label: "All lights on", keys: "r" },
     Command { id: :unlock_all, label: "Unlock all", keys: "u" },
+    Command { id: :undo, label: "Undo", keys: "z" },
+    Command { id: :undo, label: "Undo", keys: "mod+z" },
+    Command { id: :redo, label: "Redo", keys: "y" },
+    Command { id: :redo, label: "Redo", keys: "mod+y" },
+    Command { id: :redo, label: "Redo", keys: "mod+shift+z" },
   ]
 
   for circuit in 0..game.puzzle.tower.switch_count {
@@ -87,11 +92,17 @@ pub view Play(night: Night, eyebrow: Str, children: view()) {
 
 view Tools(game: Game, on.move: Move) {
   <div class="tools">
+    <Tool icon={icons.undo_2} disabled={game.history.earlier.is_empty()} on.click={on.move(:undo)}>
+      "Undo"
+    </Tool>
+    <Tool icon={icons.redo_2} disabled={game.history.later.is_empty()} on.click={on.move(:redo)}>
+      "Redo"
+    </Tool>
     <Tool icon={icons.lock_open} disabled={game.locks == no_locks} on.click={on.move(:unlock_all)}>
       "Unlock all"
     </Tool>
     <Tool
-      icon={icons.rotate_ccw}
+      icon={icons.lightbulb}
       disabled={game.setting == unlocked_on(game.setting, game.locks)}
       on.click={on.move(:switch_all_on)}
     >

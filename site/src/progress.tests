@@ -70,3 +70,14 @@ test "a tab that slept through another's lock obeys it, and says so" {
   expect tab.name_of(css("[aria-checked=false]")) == "Switch 2, locked"
   expect tab.is_visible("Switch 2 is locked.") == (target == "Switch 2")
 }
+
+test "a game from before there were locks opens as it was, with nothing to undo" {
+  tab = open_tab("/night/1")
+  game = `{"setting":2,"best":10,"hinted":[0]}`
+  tab.store(:local, "games", "\{\"{first_plan}\":{game}}")
+  tab.reload()
+  expect tab.texts(css("[aria-checked=false]")) == ["2"] and tab.texts(css(".hint")) == ["try LET"]
+  expect tab.texts(css(".score dd")) == ["3", "10", "10"]
+  expect tab.count(css(".switch.unlocked")) == 4
+  expect tab.is_disabled("Undo") and tab.is_disabled("Redo")
+}

@@ -3,7 +3,7 @@ import ./flock
 import ./history { History, Position, is_step }
 import ./locks { Locks, is_locked, no_locks, unlocked_on, with_floor, with_lock, without_lock }
 import ./puzzle { Puzzle }
-import ./setting { Circuit, Setting, all_on, is_on, thrown }
+import ./setting { Circuit, Setting, all_on, is_on, max_switches, thrown }
 import ./tower { same_words_same_score }
 import ./words
 
@@ -15,6 +15,8 @@ pub type Game {
   pub readonly best: Setting?,
   // The floors, counted from the roof, whose darkest words the player has been told.
   pub readonly hinted: List<Int>,
+  // The circuits that a hint has caught locked the wrong way, however they stand now.
+  pub readonly flagged: List<Int>,
   pub readonly history: History,
 }
   // The switches never leave the settings that the puzzle's search went through.
@@ -43,8 +45,9 @@ pub fn Game.new(
   hinted: List<Int> = [],
   locks: Locks = no_locks,
   history: History = History {},
+  flagged: List<Int> = [],
 ) -> Game {
-  claim result.puzzle == puzzle and result.hinted == hinted
+  claim result.puzzle == puzzle and result.hinted == hinted and result.flagged == flagged
   claim result.setting == if setting < puzzle.tower.setting_count() { setting } else { all_on }
   claim result.locks == if locks < puzzle.tower.setting_count() { locks } else { no_locks }
   claim result.history
@@ -67,7 +70,7 @@ pub fn Game.new(
   is_sound = history.fits(Position { setting: start, locks: locked })
     and could_be_played(puzzle, better, history)
   steps = if is_sound { history } else { History {} }
-  Game { puzzle, setting: start, locks: locked, best: better, hinted, history: steps }
+  Game { puzzle, setting: start, locks: locked, best: better, hinted, flagged, history: steps }
 }
 
 fn could_be_played(puzzle: Puzzle, best: Setting?, history: History) -> Bool {
@@ -90,6 +93,7 @@ pub proof fn resumes_as_it_was(game: Game) {
     hinted: game.hinted,
     locks: game.locks,
     history: game.history,
+    flagged: game.flagged,
   ) == game
 }
 
@@ -311,13 +315,76 @@ pub proof fn hints_lead_to_the_darkest(game: Game) {
   }
 }
 
+// This is private, since nothing but a hint may tell whether a lock is right.
+fn Game.is_locked_wrong(self, circuit: Circuit) -> Bool {
+  is_locked(@locks, circuit) and is_on(@setting, circuit) != is_on(@puzzle.darkest, circuit)
+}
+
+pub fn Game.shows_flag(self, circuit: Circuit) -> Bool {
+  claim result
+    == (@flagged.has(circuit)
+      and is_locked(@locks, circuit)
+      and is_on(@setting, circuit) != is_on(@puzzle.darkest, circuit))
+
+  @flagged.has(circuit) and @is_locked_wrong(circuit)
+}
+
+spec fn Game.needs_flag(self, circuit: Circuit) -> Bool {
+  @is_locked_wrong(circuit) and not @shows_flag(circuit)
+}
+
+// The lowest-numbered wrong lock that has no flag yet. There's none while every bird gets through.
+pub fn Game.next_flag(self) -> Circuit? {
+  claim (result is none)
+    == (@birds() == flock.size or every circuit: Circuit { not @needs_flag(circuit) })
+  claim if result is some(circuit) {
+    @needs_flag(circuit) and every lower in 0..circuit { not @needs_flag(lower) }
+  }
+
+  if @birds() == flock.size { return none }
+  for circuit in 0..max_switches {
+    if @is_locked_wrong(circuit) and not @flagged.has(circuit) { return circuit }
+  }
+
+  none
+}
+
+// A hint is offered for any lock that hasn't been flagged, right or wrong. If it were offered only
+// for a wrong one, the button would give that away without being pressed.
+pub fn Game.offers_hint(self) -> Bool {
+  claim result
+    == (@birds() != flock.size
+      and (@next_hint() is not none
+        or any circuit: Circuit { is_locked(@locks, circuit) and not @flagged.has(circuit) }))
+  claim if @next_flag() is not none or @next_hint() is not none { result }
+
+  if @birds() == flock.size { return false }
+  for circuit in 0..max_switches {
+    if is_locked(@locks, circuit) and not @flagged.has(circuit) { return true }
+  }
+
+  @next_hint() is not none
+}
+
+// Whoever has unlocked each flagged switch, and has no flag to come, can reach the darkest answer.
+pub proof fn no_lock_is_left_in_the_way(game: Game, circuit: Circuit) {
+  require game.birds() != flock.size and game.next_flag() is none
+  require is_locked(game.locks, circuit) and not game.shows_flag(circuit)
+  claim is_on(game.setting, circuit) == is_on(game.puzzle.darkest, circuit)
+}
+
+// A wrong lock is flagged in place of naming a word.
 pub fn Game.take_hint(edit self) {
   claim @setting == old @setting and @best == old @best
-  claim if (old self).next_hint() is some(row) {
+  claim if (old self).next_flag() is none and (old self).next_hint() is some(row) {
     @hinted == old @hinted + [row]
   } else {
     @hinted == old @hinted
   }
 
-  if @next_hint() is some(row) { @hinted.push(row) }
+  if @next_flag() is some(circuit) {
+    @flagged.push(circuit)
+  } else if @next_hint() is some(row) {
+    @hinted.push(row)
+  }
 }

@@ -177,3 +177,16 @@ test "saved steps that couldn't have been taken are dropped, and the rest of the
   game = Game(puzzle_of(small_plan), locks: locks, history: history)
   expect locked(game) == [1] and game.history == if is_kept { history } else { History {} }
 }
+
+test "no lock is flagged while an answer that ties with the darkest lets every bird through" {
+  var game = Game(puzzle_of("O1W1L1S2K2Y2-F1L1Y1A2I2R2"), setting: off([each(1, 2)]))
+  game.lock_word(0)
+  game.take_hint()
+  expect locked(game) == [1, 2] and game.flagged == [] and not game.offers_hint()
+}
+
+test "a saved flag for a switch that the tower doesn't have is ignored" {
+  var game = Game(puzzle_of(small_plan), flagged: [-1, 4, 99])
+  game.lock(3)
+  expect not game.shows_flag(each(3, 4)) and game.next_flag() == 3
+}

@@ -8,9 +8,11 @@ import ./setting { Circuit }
 pub table Padlock | icon: icons.Drawing | told: Str {
   unlocked        | icons.lock_open     | ""
   locked          | icons.lock          | ", locked"
+  flagged         | icons.flag          | ", locked, and flagged as wrong"
 }
 
 pub fn padlock_on(game: Game, circuit: Circuit) -> Padlock {
+  if game.shows_flag(circuit) { return :flagged }
   if is_locked(game.locks, circuit) { :locked } else { :unlocked }
 }
 

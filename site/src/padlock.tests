@@ -94,3 +94,65 @@ test "the workshop's preview has nothing to lock" {
   tab = open_tab("/make")
   expect tab.count(css(".spelled")) == 5 and tab.count(css(".word-lock, .padlock")) == 0
 }
+
+const flags = ".flagged .lever"
+
+test "a hint flags a wrong lock before it names a word, and Undo takes back neither" {
+  tab = open_tab("/night/3")
+  for target in ["Switch 3", "Lock BALMY", "Switch 1", "All lights on"] { tab.click(target) }
+  for target in ["Undo", "Undo", "Undo", "Redo", "Redo", "Hint"] { tab.click(target) }
+  expect shown(tab, flags) == "6" and shown_locked(tab) == "2 3 4 6" and shown(tab, ".hint") == ""
+  expect tab.is_visible("Switch 6 is locked the wrong way.")
+  expect tab.name_of(css(".flagged .breaker")) == "Switch 6, locked, and flagged as wrong"
+  tab.click("Hint")
+  expect shown(tab, ".hint") == "try FLY" and tab.is_enabled("Redo")
+  tab.click("Lock switch 6")
+  expect tab.count(css(".flagged")) == 0
+  tab.click("Switch 6")
+  expect tab.is_visible("All 100 birds got through") and tab.is_disabled("Hint")
+  for _ in 0..2 { tab.click("Undo") }
+  expect tab.is_visible("55 of 100 birds got through") and shown(tab, ".score dd") == "11 20 20"
+  expect shown(tab, ".hint") == "try FLY"
+  expect shown_locked(tab) == "2 3 4 6" and shown(tab, flags) == "6"
+}
+
+test "wrong locks are flagged from the lowest up, and their flags come back with them" {
+  tab = open_tab("/night/2")
+  for number in [5, 4, 1] { tab.click("Lock switch {number}") }
+  expect shown(tab, flags) == ""
+  for expected in [("4", ""), ("4 5", ""), ("4 5", "try OWLS")] {
+    tab.click("Hint")
+    expect shown(tab, flags) == expected.0 and shown(tab, ".hint") == expected.1
+  }
+
+  tab.click("Unlock all")
+  expect shown_locked(tab) == "" and shown(tab, flags) == ""
+  tab.click("Undo")
+  expect shown_locked(tab) == "1 4 5" and shown(tab, flags) == "4 5"
+}
+
+test "a flag shows whenever its switch is locked the wrong way, after a reload and in any tab" {
+  (first, second) = (open_tab("/night/2"), open_tab("/night/2"))
+  press_each(first, "1 l 1 h")
+  expect shown(second, flags) == "1"
+  press_each(first, "u 1 l 1")
+  expect shown(second, flags) == "" and shown_locked(second) == "1"
+  second.reload()
+  press_each(second, "u 1 l 1")
+  expect shown(second, flags) == "1"
+}
+
+test "with every word named, the Hint button doesn't tell whether a lock is right" {
+  (number, answer) = each(
+    (1, "There’s no lock left to flag, and no word to name."),
+    (2, "Switch 2 is locked the wrong way."),
+  )
+
+  tab = open_tab("/night/1")
+  press_each(tab, "h h h")
+  expect tab.is_disabled("Hint")
+  tab.click("Lock switch {number}")
+  expect tab.is_enabled("Hint") and shown(tab, flags) == ""
+  tab.click("Hint")
+  expect tab.is_visible(answer) and tab.count(css(".toast")) == 1
+}

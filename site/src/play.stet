@@ -39,6 +39,19 @@ fn commands_for(game: Game) -> List<Command<Move>> {
   commands
 }
 
+// A flag is small, and a hint that finds nothing would look like a press that was missed.
+fn tell_of_hint(before: Game, after: Game) {
+  if after.hinted != before.hinted { return }
+  if after.flagged == before.flagged {
+    if after.offers_hint() {
+      toasts.show("There’s no lock left to flag, and no word to name.")
+    }
+  } else if Circuit.of(after.flagged.last() else return) is some(circuit)
+      and after.shows_flag(circuit) {
+    toasts.show("Switch {circuit + 1} is locked the wrong way.")
+  }
+}
+
 // The children say where to go next, and are shown once the tower has been solved.
 pub view Play(night: Night, eyebrow: Str, children: view()) {
   live game = progress.game_of(night.puzzle)
@@ -48,7 +61,9 @@ pub view Play(night: Night, eyebrow: Str, children: view()) {
 
   // The locks are read after the move, which catches up with whatever another tab has done.
   fn make(move: Move) {
+    before = copy @game
     progress.make(move, night.puzzle)
+    if move is :take_hint { tell_of_hint(before, @game) }
     if move is :throw(circuit) and is_locked(@game.locks, circuit) {
       toasts.show("Switch {circuit + 1} is locked.", duration: 3s)
     }
@@ -108,11 +123,7 @@ view Tools(game: Game, on.move: Move) {
     >
       "All lights on"
     </Tool>
-    <Tool
-      icon={icons.flashlight}
-      disabled={game.next_hint() is none}
-      on.click={on.move(:take_hint)}
-    >
+    <Tool icon={icons.flashlight} disabled={not game.offers_hint()} on.click={on.move(:take_hint)}>
       "Hint"
     </Tool>
   </div>

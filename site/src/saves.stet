@@ -14,6 +14,7 @@ pub data SavedGame {
   hinted: List<Int> = [],
   locks: Locks = no_locks,
   history: History = History {},
+  flagged: List<Int> = [],
 }
 
 SavedGame is Json
@@ -46,7 +47,9 @@ fn salvage(text: Str) -> Saves? {
 
 pub fn resume(saves: Saves, puzzle: Puzzle) -> Game {
   spec saved = saves.get(plan.write(puzzle.tower)) else SavedGame {}
-  claim result.puzzle == puzzle and result.hinted == saved.hinted
+  claim result.puzzle == puzzle
+    and result.hinted == saved.hinted
+    and result.flagged == saved.flagged
   claim result.setting
     == if saved.setting < puzzle.tower.setting_count() { saved.setting } else { all_on }
   claim result.locks
@@ -66,6 +69,7 @@ pub fn resume(saves: Saves, puzzle: Puzzle) -> Game {
     hinted: found.hinted,
     locks: found.locks,
     history: found.history,
+    flagged: found.flagged,
   )
 }
 
@@ -108,10 +112,12 @@ spec fn follows(after: Game, before: Game, move: Move) -> Bool {
       :redo if not before.history.later.is_empty() => is_one_undo_from(before, after)
       else => after.history.records(before.history, before.position(), after.position())
     }
-    and if move is :take_hint and before.next_hint() is some(row) {
-      after.hinted == before.hinted + [row]
+    and if move is :take_hint and before.next_flag() is some(circuit) {
+      after.hinted == before.hinted and after.flagged == before.flagged + [circuit]
+    } else if move is :take_hint and before.next_hint() is some(row) {
+      after.hinted == before.hinted + [row] and after.flagged == before.flagged
     } else {
-      after.hinted == before.hinted
+      after.hinted == before.hinted and after.flagged == before.flagged
     }
 }
 
@@ -146,6 +152,7 @@ pub fn make(edit saves: Saves, move: Move, puzzle: Puzzle) {
     hinted: game.hinted,
     locks: game.locks,
     history: game.history,
+    flagged: game.flagged,
   }
 
   proof resumes_as_it_was(moved)

@@ -16,9 +16,10 @@
 .breaker { display: block; padding: 0.35rem 0.35rem 0.2rem; border-radius: 9px 9px 0 0 }
 
 .padlock { display: grid; place-content: center; height: 1.5rem; border-radius: 0 0 9px 9px; color: var(--mist) }
-.padlock :global(svg) { width: 0.95rem; height: 0.95rem }
+.padlock :global(svg) { width: 0.95rem; height: 0.95rem; stroke-width: 2.5 }
 .padlock:hover { background: #ffffff14 }
 .padlock[aria-pressed="true"] { forced-color-adjust: none; color: var(--night); background: var(--moonlight) }
+.flagged .padlock { background: #ff8a80 }
 
 .switch:has(.traced) { box-shadow: 0 0 0 2px var(--wire) }
 

@@ -28,6 +28,35 @@ test "the largest tower and its words fit the window, and stay still as it's sol
   expect [tab.bounding_box(css(".floors")), tab.bounding_box(css(".switchboard"))] == before
 }
 
+test "at 360 by 640, each season tower's floors, switches, padlocks and Undo need no scrolling" {
+  set_time_limit(120s)
+  tab = open_tab("/season")
+  tab.resize(360, 640)
+  for i, night in season.nights() {
+    tower = night.puzzle.tower
+    tab.visit("/night/{i + 1}")
+    boxes =
+      tab.bounding_boxes(css(".floor, .sign, .breaker, .padlock")) + [tab.bounding_box("Undo")]
+    expect boxes.size == 2 * tower.floors.size + 2 * tower.switch_count + 1
+    expect tab.bounding_box(css(".bar")).y == 0.0
+    for box in boxes {
+      expect box.x >= 0.0 and box.x + box.width <= 360.0 and box.y + box.height <= 640.0
+
+      // This is the least that WCAG allows for something that's pressed.
+      expect box.width >= 24.0 and box.height >= 24.0
+    }
+  }
+}
+
+test "on a phone, saying that a switch is locked covers no floor or control" {
+  tab = open_tab("/night/11")
+  tab.resize(360, 640)
+  for key in ["l", "8", "8", "8", "8", "8"] { tab.press(key) }
+  roof = tab.bounding_box(css(".floors")).y
+  toasts = tab.bounding_boxes(css(".toast"))
+  expect not toasts.is_empty() and toasts.all(box => box.y >= 0.0 and box.y + box.height <= roof)
+}
+
 test "windows are laid out in the order that they're read, with each floor's word beside it" {
   tab = open_tab("/night/1")
   windows = tab.bounding_boxes(css(".glass"))

@@ -7,7 +7,10 @@
     max(2.2rem, var(--headroom) / (var(--floors) * 1.25 + var(--columns) * 0.22 + 1.4)),
     max(3.3rem, 7dvh)
   );
-  --storey: max(var(--cell) * 1.25, var(--cell) + 0.7rem);
+  --full-storey: max(var(--cell) * 1.25, var(--cell) + 0.7rem);
+  --storey: min(var(--full-storey), max(2rem, var(--cell) * 1.2, var(--room-for-floors, 100rem) / var(--floors)));
+  /* Where a storey is lowered to save room, its letters and their tags move apart to stay clear. */
+  --lowered: calc(var(--full-storey) - var(--storey));
   position: relative;
   isolation: isolate;
   display: grid;
@@ -28,7 +31,7 @@
   transition: opacity 0.6s;
 }
 
-.crown { display: block; width: 70%; overflow: visible }
+.crown { display: block; width: var(--crown-width, 70%); overflow: visible }
 .steps { fill: var(--stone); stroke: var(--stone-edge) }
 .mast, .fluting { stroke: var(--stone-edge); stroke-width: 1.4 }
 .beacon { fill: #ff6b6b; animation: blink 3s infinite }
@@ -78,7 +81,7 @@
   place-items: center;
   border-bottom: calc(var(--cell) * 0.06) solid var(--wire);
   border-radius: 3px 3px 1px 1px;
-  padding-bottom: 0.2em;
+  padding-bottom: calc(0.2em + var(--lowered) * 0.9);
   font: 700 calc(var(--cell) * 0.52) / 1 var(--font-letters);
   color: #6d77ab;
   background: #090d25;
@@ -95,7 +98,7 @@
 
 .tag {
   position: absolute;
-  bottom: calc(var(--cell) * 0.04);
+  bottom: calc(var(--cell) * 0.04 - var(--lowered) * 0.3);
   left: 50%;
   z-index: 2;
   min-width: 1.5em;

@@ -30,6 +30,15 @@
   .controls { border-width: 1px 0 0; border-radius: 0; background: var(--street) }
 }
 
+/* On a short phone a game closes up, so that its floors, switches and tools are all above the fold. */
+@media (width < 56rem) and (height < 52rem) {
+  #game { --room-for-floors: calc(100svh - 25.75rem); --crown-width: 45% }
+  #game .brief { display: flex; flex-wrap: wrap; align-items: baseline; gap: 0.1rem 0.6rem; padding-top: 0; line-height: 1.25 }
+  #game .brief :global(h1) { font-size: 1.25rem }
+  #game .brief :global(h1 ~ p) { flex-basis: 100% }
+  #game .controls { gap: 0.35rem; padding: 0.6rem 0.75rem 1rem }
+}
+
 @media (width >= 56rem) {
   .stage {
     --headroom: calc(100dvh - 8rem);

@@ -53,3 +53,9 @@
   box-shadow: inset 0 -3px #00000033, 0 0 10px color-mix(in srgb, var(--wire) 50%, transparent);
   translate: 0;
 }
+
+@media (width < 56rem) and (height < 52rem) {
+  .switchboard { row-gap: 0.3rem }
+  .breaker { padding-block: 0.25rem 0.15rem }
+  .slot { height: 2.1rem }
+}

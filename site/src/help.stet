@@ -26,14 +26,28 @@ pub view Help(on.close) {
           "The more windows are dark, the more birds get through. The darkest answer saves them all,"
           " and reads as a message from the roof down."
         </li>
+        <li>
+          <b>"Lock what you’re sure of. "</b>
+          "The padlock under a switch locks or unlocks it, and the one beside a word locks every "
+          "switch on that floor. A locked switch won’t move, even for All lights on. "
+          "Unlock all frees them."
+        </li>
+        <li>
+          <b>"Take a step back. "</b>
+          "Undo and Redo go through your last 50 changes to the switches and the locks. "
+          "You keep your hints and your best."
+        </li>
       </ol>
       <p class="muted">
         "Stuck? Find a letter that can’t belong on its floor, or one that the floor can’t do without."
+        " Or take a hint, which flags a switch that’s locked the wrong way, or else names a word."
       </p>
       <p class="muted wide-only">
         "The keys " <KeyCaps keys="1"/> " to " <KeyCaps keys="9"/> ", " <KeyCaps keys="0"/> ", "
         <KeyCaps keys="-"/> " and " <KeyCaps keys="="/> " throw the switches. " <KeyCaps keys="h"/>
-        " gives a hint, and " <KeyCaps keys="r"/> " puts all the lights on."
+        " gives a hint, and " <KeyCaps keys="r"/> " puts all the lights on. "
+        <KeyCaps keys="l"/> " and then a switch’s key locks or unlocks it, and " <KeyCaps keys="u"/>
+        " unlocks all. " <KeyCaps keys="z"/> " undoes, and " <KeyCaps keys="y"/> " redoes."
       </p>
       <Lookup/>
     </div>

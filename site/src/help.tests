@@ -36,3 +36,11 @@ test "away from a tower, closing the help returns the focus to its button" {
   tab.press("escape")
   expect tab.count(css("dialog")) == 0 and tab.is_focused("How to play")
 }
+
+test "the help explains locks, steps and flags, and their keys" {
+  tab = open_tab("/")
+  tab.click("How to play")
+  for phrase in ["padlock under a switch", "beside a word", "last 50", "flags a switch", "undoes"] {
+    expect tab.has_text(css(".help"), phrase)
+  }
+}

@@ -136,6 +136,16 @@ pub fn Game.lock(edit self, circuit: Circuit) {
 
 // A floor that doesn't spell a word is ignored. Another tab may have just spoiled it.
 pub fn Game.lock_word(edit self, row: Int) {
+  claim @locks
+    == if @puzzle.tower.floors.get(row) is some(ticked) and ticked.spells_word(@setting) {
+      with_floor(old @locks, ticked)
+    } else {
+      old @locks
+    }
+
+  claim @history.records(old @history, old @position(), @position())
+  claim identical(self, Game { ..old self, locks: @locks, history: @history })
+
   floor = @puzzle.tower.floors.get(row) else return
   if floor.spells_word(@setting) { @set_locks(with_floor(@locks, floor)) }
 }

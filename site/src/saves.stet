@@ -133,6 +133,7 @@ pub fn make(edit saves: Saves, move: Move, puzzle: Puzzle) {
   }
 
   var game = resume(saves, puzzle)
+  spec before = game
   match move {
     :throw(circuit) => game.throw(circuit)
     :switch_all_on => game.switch_all_on()
@@ -146,6 +147,7 @@ pub fn make(edit saves: Saves, move: Move, puzzle: Puzzle) {
   }
 
   spec moved = game
+  prove follows(moved, before, move)
   saves[plan.write(puzzle.tower)] = SavedGame {
     setting: game.setting,
     best: game.best,

@@ -26,6 +26,7 @@ SCENES = [
     ("traced-dark", "1", 'tab.hover("Switch 1")', WINDOWS),
     ("traced-lit", "1", 'tab.hover("Switch 3")', WINDOWS),
     ("solved-traced-dark", "24", 'tab.hover("Switch 4")', WINDOWS),
+    ("locked", "24", 'tab.click("Lock LET")', WINDOWS),
     ("city-unsolved", "", 'tab.click("Season")', MINIATURE),
     ("city-solved", "24", 'tab.click("Season")', MINIATURE),
 ]

@@ -59,3 +59,8 @@
   .breaker { padding-block: 0.25rem 0.15rem }
   .slot { height: 2.1rem }
 }
+
+/* A high-contrast theme can make the panel as pale as a shut padlock. */
+@media (forced-colors: active) {
+  .locked .padlock { color: Canvas; background: CanvasText }
+}

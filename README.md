@@ -6,7 +6,9 @@ A word puzzle in a web page. Each window of a tower shows a letter, and each swi
 - **Tonight** has a tower for each date, which is the same for everyone.
 - **Make a tower** hides your own message in one, and gives you a link to send.
 
-Press a switch or a window to throw its circuit, or point at one to trace its cable. The keys 1 to 9, 0, - and = throw the switches too, H gives a hint, and R puts all the lights on. Your games are kept in the browser.
+Press a switch or a window to throw its circuit, or point at one to trace its cable. The keys 1 to 9, 0, - and = throw the switches too, H gives a hint, and R puts all the lights on.
+
+The padlock under a switch locks it, and the one beside a word locks its floor. L and then a switch's key locks or unlocks it, and U unlocks all. Z undoes and Y redoes, with or without Ctrl or ⌘. Your games are kept in the browser.
 
     stet run --watch    # serves it at http://127.0.0.1:8080
     stet test --scripts
@@ -29,7 +31,7 @@ Serve it at the top of a site, with index.html for every address that isn't a fi
 ### Proved, for every tower and every setting
 
 - Every window is on exactly one circuit. A tower has at most twelve switches, and each one reaches at least two floors. A tower that keeps these rules, with two to seven equal floors of up to nine windows, is never refused as malformed.
-- Throwing a switch changes its own circuit and no other.
+- Throwing an unlocked switch changes its own circuit and no other.
 - A floor reads as its lit letters from left to right. The score is the number of dark windows in the whole tower.
 - The lookup finds every word in the list, and nothing else.
 - A setting is accepted if and only if every floor spells a listed word, whether or not anyone planned it.
@@ -37,7 +39,12 @@ Serve it at the top of a site, with index.html for every address that isn't a fi
 - The birds that get through are the score's share of the darkest possible, rounded down. So of two answers, the darker lets more through, and all 100 get through just when the answer is as dark as possible.
 - No move lowers your best score. Your best is always a real answer, and is either the one that was saved or one that your switches have stood on.
 - You're credited with the birds of your best answer, and with none for an unsolved tower. The season's total is the sum of those.
-- A hint names a floor's word in the darkest answer, and goes to the highest floor where that's news. Whenever each hinted floor spells its word, either every bird gets through or there's another hint to take.
+- No move throws a locked switch, and that includes Undo and Redo. All lights on turns on every other switch, and keeps the locks.
+- Locking or unlocking a switch changes no other lock. Locking a word adds just the switches on its floor, and a floor that isn't a word adds none.
+- A throw, All lights on or a change of the locks is a step just when it changes something. Undo takes it back, a new step leaves nothing to redo, and the last 50 are kept.
+- Undo and then Redo leaves the game just as it was. No move takes back a hint, or changes which settings are accepted or the darkest possible score.
+- Unless every bird is getting through, a hint flags the lowest-numbered wrong lock that has no flag. A switch has its flag just when a hint has flagged it and it's locked the wrong way.
+- With no lock to flag, a hint names a floor's word in the darkest answer, and goes to the highest floor where that's news. Whenever each hinted floor spells its word, either every bird gets through or there's another hint to take.
 - What's saved after a move is taken up again with that move made, and nothing else changed but a better best. No other tower's game is touched. The page writes to storage only to make a move or to keep the workshop's draft.
 - The plan in a link from the workshop reads back as the tower that it was made from, and is refused if it's been cut short at any character. A whole plan in the older form reads back too, and no two towers have the same plan.
 
@@ -56,9 +63,10 @@ A made tower's darkest answer spells its message, no other answer ties with it, 
 
 - That the word list, the season's wiring and answers, the towers of every night of 2027 and the form of a link don't change.
 - That the maker finds a wiring, which is tried on generated messages and on every night of 2027, how it splits a message into words, and the reasons that it gives for refusing them.
-- That games outlast a reload, a second tab and a damaged game beside them.
+- That games outlast a reload, a second tab and a damaged game beside them, that two tabs share their locks, flags and steps, and that a game from before locks opens as it was.
+- That at 360 by 640, each season tower's floors, switches, padlocks and Undo show without scrolling. The tallest have about 13 pixels to spare, so larger text or a wider font can undo that.
 - That the workshop's draft outlasts a reload, and that keeping it leaves the games alone.
-- What the page says, and tells a screen reader. Page tests play the whole season, and compare one tower with a plain model under each of its settings and through random moves.
+- What the page says, and tells a screen reader. Page tests play the whole season, and compare one tower with a plain model under each of its settings and through random moves, locks and steps in two tabs.
 - That dark windows look dark, lit ones look lit, and their letters can be read, in a high-contrast theme too. test/lights.py checks that in pictures of the first tower, so it needs `--scripts`, Python 3.10 and Chromium.
 - That the birds which get through end up past the tower, and that the rest stay by its roof. With reduced motion they stand still, clear of any words.
 
@@ -69,10 +77,15 @@ The other colors, and the course of the birds' flight, were only checked by hand
 - The score is the number of dark windows. A floor that's wholly dark isn't a word, but A and I are.
 - The birds that don't get through circle the roof, and none is hurt.
 - A hint names one floor's word in the darkest answer. Hints are free.
+- Once the words have run out, Hint can still be pressed while there's a lock on any switch that has never been flagged, since a button that woke only for a wrong lock would give it away. If it finds nothing, it says so.
+- A flag takes the place of the padlock on its switch and its windows. It goes by the answer that the hints lead to, so it still shows on another answer that ties with that one.
+- A word's padlock only locks. It's shut while all of its floor's switches are locked, however that came about.
+- After L, a switch's key has to come within about a second and a half, or it throws the switch.
 - The list is final. It has 18,142 everyday words of up to eight letters, mostly in American spelling, and no names of people and places. It was written for this game, and regular endings were added with a spelling checker's help, so some real words are missing. You can search it from the help.
 - Links and dates don't say which list they use. A change to the list could beat a link's message or take away its answer, and a change to the list or the maker would rewire some nightly towers, which strands their saved games. So tests pin the list and the towers, and fail on any such change.
 - The way on to the next tower stays once a tower has been solved, even if you then spoil the answer. A tower's afterword shows only while the switches stand on its darkest answer.
-- A saved game that can't be read starts afresh, and the others are kept.
+- A saved game that can't be read starts afresh, and the others are kept. Saved steps that couldn't have been taken are dropped, and the rest of their game is kept.
+- A game with 50 steps takes about 1 KB, so a browser has room for some 4,000 of them. A tab that still runs the page from before locks knows nothing of them, and its next move drops every game's locks, flags and steps.
 - A browser that's killed loses its last few seconds of moves, and may lose up to a minute. If two tabs save within a few milliseconds, one move is lost, even on a different tower. Either can cost a new best.
 - The workshop's message, clue and tower last as long as their tab does, so that the device's next user doesn't see them. Each tab has its own, and a tower is lost if its tab is closed before the link is copied.
 - A link from the workshop has its plan between an `a` and a `z`, as in `/tower?plan=aP1L2A1X4N1T3-Q4B1R2A1N1D3z&clue=`. Cut before the `z`, it's refused like any bad address. Cut after it, it opens the whole tower with what's left of the clue, which may end in a stray mark such as `%2`. Cut right back to the site's name, it's the front page, which leads to the season.
@@ -88,16 +101,17 @@ It's all in site/src. The files in the first two rows have no vars or views.
 
 | Job | Files |
 |-|-|
-| The rules | words, setting, tower, puzzle, flock, game, saves |
+| The rules | words, setting, tower, puzzle, flock, locks, history, game, saves |
 | Writing and making towers | plan, link, weave, maker, message, season, nightly, wiring |
 | The browser's storage and clipboard | progress, draft, copying |
 | Screens | app, layout, city, tonight, workshop, play, help |
-| Their parts | stage, facade, switchboard, report, birds, scenery |
+| Their parts | stage, facade, switchboard, padlock, report, birds, scenery |
 
-The page uses Stet's look, icons, dialog and shortcuts. It leaves out these parts.
+The page uses Stet's look, icons, dialog, shortcuts and toasts. It leaves out these parts.
 
 - **Tabs,** because each screen has an address, so they're links.
-- **Toasts,** because a result has to stay for as long as the switches do, and Copied is said on its button.
+- **Toasts for a result,** because that has to stay for as long as the switches do, or for Copied, which is said on its button.
+- **extra/undo,** because its steps are private, and these have to be saved with the game, shared between tabs and checked when they're read.
 - **Tooltips,** because pointing at a control already traces its cable, which a tip would cover.
 - **The shortcuts' help sheet,** which would give twelve rows to what one sentence says.
 - **extra/data_table,** because the tower and the season are pictures, with nothing to sort or filter.

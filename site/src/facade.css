@@ -1,3 +1,7 @@
+/* As lengths, these are worked out once. Otherwise each window would redo their sums at every move. */
+@property --cell { syntax: "<length>"; inherits: true; initial-value: 0px }
+@property --storey { syntax: "<length>"; inherits: true; initial-value: 0px }
+
 /* Everything is measured in cells. A cell is as wide as lets the tower fit the scene both ways. */
 .facade {
   --sign-width: clamp(5.4rem, 22cqw, 11rem);

@@ -8,7 +8,7 @@ A word puzzle in a web page. Each window of a tower shows a letter, and each swi
 
 Press a switch or a window to throw its circuit, or point at one to trace its cable. The keys 1 to 9, 0, - and = throw the switches too, H gives a hint, and R puts all the lights on.
 
-The padlock under a switch locks it, and the one beside a word locks its floor. L and then a switch's key locks or unlocks it, and U unlocks all. Z undoes and Y redoes, with or without Ctrl or ⌘. Your games are kept in the browser.
+The padlock under a switch locks it, and the one beside a word locks its floor. L and then a switch's key locks or unlocks it, and U unlocks all. Z undoes and Y redoes, with or without Ctrl or ⌘. B goes back to your best answer. Your games are kept in the browser.
 
     stet run --watch    # serves it at http://127.0.0.1:8080
     stet test --scripts
@@ -21,10 +21,17 @@ Serve it at the top of a site, with index.html for every address that isn't a fi
 
 - Any switch can be locked, on or off. A locked switch never moves, whatever is pressed, in whichever tab, so All lights on turns on only the others.
 - Locking a floor that has a tick puts an ordinary lock on every switch with a window there, lit or dark.
-- A step is a throw, All lights on or one change of the locks. A press that changes nothing isn't one, and nor is a hint. The last 50 can be undone, and a new one drops whatever could have been redone.
+- A step is a throw, All lights on, Back to best or one change of the locks. A press that changes nothing isn't one, and nor is a hint. The last 50 can be undone, and a new one drops whatever could have been redone.
 - Undo and then Redo leaves the game just as it was. Neither takes back a hint or a best.
 - A lock is wrong if its switch stands the other way in the darkest answer that the hints lead to. Hint flags the lowest-numbered wrong lock that has no flag yet, and names a word only if there's none. From then on, the flag shows whenever that switch is locked the wrong way. Nothing but a hint tells whether a lock is right.
 - Locks, flags and steps are part of a tower's saved game. A game from before there were any opens as it was.
+
+## Back to best
+
+- It puts the switches on your best answer for that tower, in one step, however long ago you found it. Of two answers that are equally dark, your best is the one that you found first.
+- It can't be pressed before the tower has been solved, or while the switches stand on that answer.
+- It never changes your best or your locks, and never shows you an answer that you haven't found. One Undo puts back every switch that it moved.
+- **If it would have to move a locked switch, it moves nothing,** and names the switches to unlock. The ticket didn't speak of locks, but a locked switch never moves, and moving just the others could land on an answer that you haven't found. It goes by your best alone, so it tells nothing of a darker answer.
 
 ## The rules that it keeps
 
@@ -80,6 +87,7 @@ The other colors, and the course of the birds' flight, were only checked by hand
 - Once the words have run out, Hint can still be pressed while there's a lock on any switch that has never been flagged, since a button that woke only for a wrong lock would give it away. If it finds nothing, it says so.
 - A flag takes the place of the padlock on its switch and its windows. It goes by the answer that the hints lead to, so it still shows on another answer that ties with that one.
 - A word's padlock only locks. It's shut while all of its floor's switches are locked, however that came about.
+- A notice that's repeated takes the place of its earlier copy, so it shows once, and a screen reader is told each time. Up to three different notices can show together.
 - After L, a switch's key has to come within about a second and a half, or it throws the switch.
 - The list is final. It has 18,142 everyday words of up to eight letters, mostly in American spelling, and no names of people and places. It was written for this game, and regular endings were added with a spelling checker's help, so some real words are missing. You can search it from the help.
 - Links and dates don't say which list they use. A change to the list could beat a link's message or take away its answer, and a change to the list or the maker would rewire some nightly towers, which strands their saved games. So tests pin the list and the towers, and fail on any such change.

@@ -1,7 +1,9 @@
 // One person's attempt at a puzzle.
 import ./flock
 import ./history { History, Position, is_step }
-import ./locks { Locks, is_locked, no_locks, unlocked_on, with_floor, with_lock, without_lock }
+import ./locks {
+  Locks, are_free, is_locked, no_locks, unlocked_on, with_floor, with_lock, without_lock,
+}
 import ./puzzle { Puzzle }
 import ./setting { Circuit, Setting, all_on, is_on, max_switches, thrown }
 import ./tower { same_words_same_score }
@@ -130,6 +132,23 @@ pub fn Game.switch_all_on(edit self) {
   @move_to(unlocked_on(@setting, @locks))
 }
 
+// It goes all the way or not at all. A locked switch never moves, and moving just the others could
+// land on an answer that the player hasn't found.
+pub fn Game.back_to_best(edit self) {
+  claim @setting
+    == if old @best is some(best) and are_free(old @locks, old @setting, best) {
+      best
+    } else {
+      old @setting
+    }
+
+  claim @history.records(old @history, old @position(), @position())
+  claim identical(self, Game { ..old self, setting: @setting, history: @history })
+
+  best = @best else return
+  if (@setting ^ best) & @locks == 0 { @move_to(best) }
+}
+
 pub fn Game.lock(edit self, circuit: Circuit) {
   if circuit < @puzzle.tower.switch_count { @set_locks(with_lock(@locks, circuit)) }
 }
@@ -185,11 +204,13 @@ pub fn Game.redo(edit self) {
 }
 
 // No move loses the player's best score, or credits them with a setting that they didn't reach.
+// Only a darker answer replaces their best, so of two that tie, it's the one that they found first.
 pub spec fn Game.keeps_best_of(self, earlier: Game) -> Bool {
   @puzzle == earlier.puzzle
     and (@best == earlier.best or @best == @setting)
     and if earlier.best is some(before) {
-      @best is some(now) and @puzzle.tower.darkness(now) >= @puzzle.tower.darkness(before)
+      @best is some(now)
+        and (now == before or @puzzle.tower.darkness(now) > @puzzle.tower.darkness(before))
     } else {
       true
     }

@@ -190,3 +190,45 @@ test "a saved flag for a switch that the tower doesn't have is ignored" {
   game.lock(3)
   expect not game.shows_flag(each(3, 4)) and game.next_flag() == 3
 }
+
+test "going back to the best is one step, and changes nothing else" {
+  var game = Game(puzzle_of(small_plan), setting: off([1, 3]), best: off([2, 4]), hinted: [0])
+  game.back_to_best()
+  expect game.setting == off([2, 4]) and game.best == off([2, 4]) and game.hinted == [0]
+  game.undo()
+  expect game.setting == off([1, 3]) and game.history.earlier.is_empty()
+}
+
+test "going back does nothing without a best, or while the switches stand on it" {
+  var game = Game(puzzle_of(small_plan), setting: each(off([2]), off([4])))
+  game.throw(0)
+  game.undo()
+  before = copy game
+  game.back_to_best()
+  expect game == before and game.history.later.size == 1
+}
+
+test "of two answers that are equally dark, going back leads to the one that was found first" {
+  (first, second) = each((2, 3), (3, 2))
+  var game = Game(puzzle_of(small_plan))
+  for number in [4, first, first, second] { game.throw(number - 1) }
+  expect game.setting == off([second, 4]) and game.birds() == game.best_birds()
+  game.back_to_best()
+  expect game.setting == off([first, 4])
+}
+
+test "going back keeps the locks that agree with the best" {
+  var game = Game(puzzle_of(small_plan), setting: off([1, 4]), best: off([2, 4]))
+  for number in [3, 4] { game.lock(number - 1) }
+  game.back_to_best()
+  expect game.setting == off([2, 4]) and locked(game) == [3, 4]
+}
+
+// Moving just the others would show PLANT in the first case, and the darkest answer in the second.
+test "going back moves nothing if it would have to move a locked switch" {
+  var game = Game(puzzle_of(small_plan), setting: off([1, 3]), best: off([2, 4]))
+  game.lock(each(2, 3) - 1)
+  before = copy game
+  game.back_to_best()
+  expect game == before
+}

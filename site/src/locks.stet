@@ -38,6 +38,13 @@ pub fn with_floor(locks: Locks, floor: Floor) -> Locks {
   all
 }
 
+// None of the switches that differ between the two settings is locked.
+pub spec fn are_free(locks: Locks, from: Setting, to: Setting) -> Bool {
+  every circuit: Circuit {
+    is_on(from, circuit) == is_on(to, circuit) or not is_locked(locks, circuit)
+  }
+}
+
 // The setting with every switch turned on, apart from those that are locked off.
 pub fn unlocked_on(setting: Setting, locks: Locks) -> Setting {
   claim every circuit: Circuit {

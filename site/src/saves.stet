@@ -2,7 +2,9 @@
 import json { Json }
 import ./game { Game, resumes_as_it_was }
 import ./history { History, Position }
-import ./locks { Locks, is_locked, no_locks, unlocked_on, with_floor, with_lock, without_lock }
+import ./locks {
+  Locks, are_free, is_locked, no_locks, unlocked_on, with_floor, with_lock, without_lock,
+}
 import ./plan
 import ./puzzle { Puzzle }
 import ./setting { Circuit, Setting, all_on, thrown }
@@ -25,6 +27,7 @@ pub type Saves = Map<Text, SavedGame>
 pub type Move =
   | throw(Circuit)
   | switch_all_on
+  | back_to_best
   | take_hint
   | lock(Circuit)
   | lock_word(row: Int)
@@ -81,6 +84,8 @@ spec fn position_after(before: Game, move: Move) -> Position {
     :throw(circuit) if is_locked(before.locks, circuit) => before.setting
     :throw(circuit) if circuit < before.puzzle.tower.switch_count => thrown(before.setting, circuit)
     :switch_all_on => unlocked_on(before.setting, before.locks)
+    :back_to_best if before.best is some(best) and are_free(before.locks, before.setting, best) =>
+      best
     else => before.setting
   }
 
@@ -137,6 +142,7 @@ pub fn make(edit saves: Saves, move: Move, puzzle: Puzzle) {
   match move {
     :throw(circuit) => game.throw(circuit)
     :switch_all_on => game.switch_all_on()
+    :back_to_best => game.back_to_best()
     :take_hint => game.take_hint()
     :lock(circuit) => game.lock(circuit)
     :lock_word(row) => game.lock_word(row)
@@ -165,6 +171,13 @@ pub proof fn undo_takes_back_a_step(start: Game, move: Move, moved: Game, undone
   require move is not :undo and follows(moved, start, move) and moved.position() != start.position()
   require follows(undone, moved, :undo)
   claim undone.setting == start.setting and undone.locks == start.locks
+}
+
+// Going back never changes the best, or shows the player an answer that they haven't found.
+pub proof fn going_back_finds_nothing_new(start: Game, moved: Game) {
+  require follows(moved, start, :back_to_best) and moved.keeps_best_of(start)
+  claim moved.best == start.best
+  claim moved.setting == start.setting or moved.setting == start.best
 }
 
 pub proof fn undo_then_redo_changes_nothing(start: Game, undone: Game, redone: Game) {

@@ -48,6 +48,17 @@ test "at 360 by 640, each season tower's floors, switches, padlocks and Undo nee
   }
 }
 
+test "at 360 by 640 the tools share one row, and the first towers' scores need no scrolling" {
+  tab = open_tab("/night/{each(1, 2, 3)}")
+  tab.resize(360, 640)
+  (tools, score) = (tab.bounding_boxes(css(".tools button")), tab.bounding_box(css(".score")))
+  expect tools.size == 6 and score.y + score.height <= 640.0
+  for box in tools {
+    expect box.y == tools[0].y and box.x >= 0.0 and box.x + box.width <= 360.0
+    expect box.width >= 24.0 and box.height >= 24.0
+  }
+}
+
 test "on a phone, saying that a switch is locked covers no floor or control" {
   tab = open_tab("/night/11")
   tab.resize(360, 640)

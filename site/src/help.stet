@@ -35,7 +35,8 @@ pub view Help(on.close) {
         <li>
           <b>"Take a step back. "</b>
           "Undo and Redo go through your last 50 changes to the switches and the locks. "
-          "You keep your hints and your best."
+          "You keep your hints and your best. Back to best puts the switches on your best answer, "
+          "unless a locked one would have to move."
         </li>
       </ol>
       <p class="muted">
@@ -47,7 +48,8 @@ pub view Help(on.close) {
         <KeyCaps keys="-"/> " and " <KeyCaps keys="="/> " throw the switches. " <KeyCaps keys="h"/>
         " gives a hint, and " <KeyCaps keys="r"/> " puts all the lights on. "
         <KeyCaps keys="l"/> " and then a switch’s key locks or unlocks it, and " <KeyCaps keys="u"/>
-        " unlocks all. " <KeyCaps keys="z"/> " undoes, and " <KeyCaps keys="y"/> " redoes."
+        " unlocks all. " <KeyCaps keys="z"/> " undoes, and " <KeyCaps keys="y"/> " redoes. "
+        <KeyCaps keys="b"/> " goes back to your best."
       </p>
       <Lookup/>
     </div>

@@ -44,3 +44,10 @@ test "the help explains locks, steps and flags, and their keys" {
     expect tab.has_text(css(".help"), phrase)
   }
 }
+
+test "the help explains Back to best and its key" {
+  tab = open_tab("/")
+  tab.click("How to play")
+  expect tab.has_text(css(".help"), "Back to best puts the switches on your best answer")
+  expect tab.texts(css(".help .wide-only"))[0].ends_with("B goes back to your best.")
+}

@@ -21,6 +21,7 @@ fn commands_for(game: Game) -> List<Command<Move>> {
   var commands: List<Command<Move>> = [
     Command { id: :take_hint, label: "Hint", keys: "h" },
     Command { id: :switch_all_on, label: "All lights on", keys: "r" },
+    Command { id: :back_to_best, label: "Back to best", keys: "b" },
     Command { id: :unlock_all, label: "Unlock all", keys: "u" },
     Command { id: :undo, label: "Undo", keys: "z" },
     Command { id: :undo, label: "Undo", keys: "mod+z" },
@@ -125,6 +126,13 @@ view Tools(game: Game, on.move: Move) {
     </Tool>
     <Tool icon={icons.flashlight} disabled={not game.offers_hint()} on.click={on.move(:take_hint)}>
       "Hint"
+    </Tool>
+    <Tool
+      icon={icons.trophy}
+      disabled={game.best is none or game.best == game.setting}
+      on.click={on.move(:back_to_best)}
+    >
+      "Back to best"
     </Tool>
   </div>
 }

@@ -71,6 +71,34 @@ test "a tab that slept through another's lock obeys it, and says so" {
   expect tab.is_visible("Switch 2 is locked.") == (target == "Switch 2")
 }
 
+test "a game that's already saved goes back to its best, with nothing to undo before that" {
+  tab = open_tab("/night/1")
+  game = each(
+    `{"setting":2,"best":10}`,
+    `{"setting":2,"best":10,"hinted":[],"locks":0,"history":{"earlier":[],"later":[]},"flagged":[]}`,
+  )
+
+  tab.store(:local, "games", "\{\"{first_plan}\":{game}}")
+  tab.reload()
+  expect tab.is_disabled("Undo")
+  tab.click("Back to best")
+  expect tab.texts(css(".reading")) == ["LET", "THEM", "PASS"]
+  expect tab.is_visible("All 100 birds got through") and tab.count(css(".passing .bird")) == 100
+  expect tab.has_text(css(".report"), "Most songbirds migrate at night")
+  tab.click("Undo")
+  expect tab.texts(css("[aria-checked=false]")) == ["2"] and tab.is_disabled("Undo")
+}
+
+test "a tab that slept through another's best goes back to that one, and not its own" {
+  tab = open_tab("/")
+  for number in [2, 1] { tab.click("Switch {number}") }
+  tab.store(:local, "games", "\{\"{first_plan}\":\{\"setting\":4,\"best\":10}}", is_heard: false)
+  tab.click("Back to best")
+  expect tab.texts(css("[aria-checked=false]")) == ["2", "4"]
+  tab.click("Undo")
+  expect tab.texts(css("[aria-checked=false]")) == ["3"]
+}
+
 test "a game from before there were locks opens as it was, with nothing to undo" {
   tab = open_tab("/night/1")
   game = `{"setting":2,"best":10,"hinted":[0]}`

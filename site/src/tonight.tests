@@ -32,6 +32,15 @@ fn solve(tab: BrowserTab, day: time.Date) {
   }
 }
 
+test "a date's tower goes back to its best, and the night before has none of its own" {
+  tab = open_tab("/date/2027-03-01")
+  solve(tab, time.Date.of(2027, 3, 1) else panic("that's no date"))
+  for target in ["All lights on", "Back to best"] { tab.click(target) }
+  expect tab.is_visible("All 100 birds got through")
+  tab.click("Play the night before")
+  expect tab.is_disabled("Back to best")
+}
+
 test "solving a date's tower leads to the night before" {
   tab = open_tab("/date/2027-03-01")
   expect tab.is_visible("The night of March 1, 2027")

@@ -63,6 +63,9 @@ h1, h2 { font-family: var(--font-heading); font-weight: 500; letter-spacing: 0 }
 /* At the foot of a phone's screen, a toast would cover the switches. */
 .toasts { --toasts-inset: 0.25rem 1rem auto auto }
 
+/* A notice has no use for its toast's blank button, or for the key that leads there. */
+.toast > :is(button:empty, kbd) { display: none }
+
 :is(button, .button).primary { color: #2b1c00; background: var(--lamp) }
 :is(button, .button).primary:hover { background: #ffe2a3 }
 

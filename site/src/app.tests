@@ -1,4 +1,5 @@
 import test_tabs { BrowserTab, css, open_tab }
+import ./helpers { press_each }
 import ./puzzle { answers }
 import ./season
 import ./setting { Setting, is_on }
@@ -62,7 +63,7 @@ test "at 360 by 640 the tools share one row, and the first towers' scores need n
 test "on a phone, saying that a switch is locked covers no floor or control" {
   tab = open_tab("/night/11")
   tab.resize(360, 640)
-  for key in ["l", "8", "8", "8", "8", "8"] { tab.press(key) }
+  press_each(tab, each("l 8 8 8 8 8", "l 5 l 6 l 7 l 8 5 6 7 8"))
   roof = tab.bounding_box(css(".floors")).y
   toasts = tab.bounding_boxes(css(".toast"))
   expect not toasts.is_empty() and toasts.all(box => box.y >= 0.0 and box.y + box.height <= roof)

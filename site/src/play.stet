@@ -1,10 +1,10 @@
 // The screen on which a tower is played.
 import icons { Icon }
 import widgets/shortcuts { Command }
-import widgets/toasts
 import ./facade { Facade }
 import ./game { Game }
 import ./locks { is_locked, no_locks, unlocked_on }
+import ./notice
 import ./padlock { WordLock }
 import ./progress
 import ./report { Banner, Report, Score }
@@ -45,11 +45,11 @@ fn tell_of_hint(before: Game, after: Game) {
   if after.hinted != before.hinted { return }
   if after.flagged == before.flagged {
     if after.offers_hint() {
-      toasts.show("There’s no lock left to flag, and no word to name.")
+      notice.show("There’s no lock left to flag, and no word to name.")
     }
   } else if Circuit.of(after.flagged.last() else return) is some(circuit)
       and after.shows_flag(circuit) {
-    toasts.show("Switch {circuit + 1} is locked the wrong way.")
+    notice.show("Switch {circuit + 1} is locked the wrong way.")
   }
 }
 
@@ -66,7 +66,7 @@ pub view Play(night: Night, eyebrow: Str, children: view()) {
     progress.make(move, night.puzzle)
     if move is :take_hint { tell_of_hint(before, @game) }
     if move is :throw(circuit) and is_locked(@game.locks, circuit) {
-      toasts.show("Switch {circuit + 1} is locked.", duration: 3s)
+      notice.show("Switch {circuit + 1} is locked.", duration: 3s)
     }
   }
 

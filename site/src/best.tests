@@ -1,5 +1,5 @@
-import test_tabs { css, open_tab }
-import ./helpers { press_each, shown, shown_off }
+import test_tabs { css, open_tab, wait }
+import ./helpers { press_each, shown, shown_locked, shown_off }
 
 with test_tabs
 
@@ -78,6 +78,33 @@ test "it goes back to a best that was found in another tab" {
   for tab in [first, second] {
     expect shown_off(tab) == "3 6" and shown(tab, ".reading") == "WALKER FLY BY THE STAIRS"
   }
+}
+
+test "with locks in the way it moves nothing, isn't a step, and names just those locks" {
+  tab = open_tab("/night/3")
+  press_each(tab, "3 1 r 2 5 l 1 l 2 l 4 l 5 6 z")
+  for _ in 0..2 { tab.click("Back to best") }
+  expect shown(tab, ".toast") == "Unlock switches 1, 2 and 5 to go back to your best. ×"
+  expect shown_off(tab) == "2 5" and shown_locked(tab) == "1 2 4 5" and tab.is_enabled("Redo")
+  press_each(tab, "l 1 l 2 b")
+  expect tab.is_visible("Unlock switch 5 to go back to your best.") and shown_off(tab) == "2 5"
+
+  // Switch 4 is on in the best answer too.
+  wait(6s)
+  press_each(tab, "l 5 b")
+  expect shown_off(tab) == "1 3" and shown_locked(tab) == "4" and tab.count(css(".toast")) == 0
+}
+
+// The darkest answer has 2 and 4 off, so the first lock is wrong and the second is right.
+test "it goes by the best alone, and doesn't tell whether a lock is right" {
+  (keys, off, said) = each(
+    ("2 1 l 4 b", "2", ""),
+    ("2 1 4 l 4 b", "1 2 4", "Unlock switch 4 to go back to your best. ×"),
+  )
+
+  tab = open_tab("/night/1")
+  press_each(tab, keys)
+  expect shown_off(tab) == off and shown(tab, ".toast") == said and tab.count(css(".flagged")) == 0
 }
 
 test "it works by a finger and from the keyboard's focus, and the keys still work afterward" {

@@ -146,7 +146,27 @@ pub fn Game.back_to_best(edit self) {
   claim identical(self, Game { ..old self, setting: @setting, history: @history })
 
   best = @best else return
-  if (@setting ^ best) & @locks == 0 { @move_to(best) }
+  if @locks_in_the_way().is_empty() { @move_to(best) }
+}
+
+// The locked switches that going back would have to move, from the lowest up.
+pub fn Game.locks_in_the_way(self) -> List<Circuit> {
+  claim every circuit: Circuit {
+    result.has(circuit)
+      == (@best is some(best)
+        and is_locked(@locks, circuit)
+        and is_on(@setting, circuit) != is_on(best, circuit))
+  }
+
+  best = @best else return []
+  var found = List<Circuit>()
+  for circuit in 0..max_switches {
+    if is_locked(@locks, circuit) and is_on(@setting, circuit) != is_on(best, circuit) {
+      found.push(circuit)
+    }
+  }
+
+  found
 }
 
 pub fn Game.lock(edit self, circuit: Circuit) {

@@ -53,6 +53,14 @@ fn tell_of_hint(before: Game, after: Game) {
   }
 }
 
+fn tell_of_locks_in_the_way(game: Game) {
+  var numbers = game.locks_in_the_way().map(circuit => "{circuit + 1}")
+  last = numbers.pop() else return
+  switches =
+    if numbers.is_empty() { "switch {last}" } else { "switches {numbers.join(", ")} and {last}" }
+  notice.show("Unlock {switches} to go back to your best.")
+}
+
 // The children say where to go next, and are shown once the tower has been solved.
 pub view Play(night: Night, eyebrow: Str, children: view()) {
   live game = progress.game_of(night.puzzle)
@@ -65,6 +73,7 @@ pub view Play(night: Night, eyebrow: Str, children: view()) {
     before = copy @game
     progress.make(move, night.puzzle)
     if move is :take_hint { tell_of_hint(before, @game) }
+    if move is :back_to_best { tell_of_locks_in_the_way(@game) }
     if move is :throw(circuit) and is_locked(@game.locks, circuit) {
       notice.show("Switch {circuit + 1} is locked.", duration: 3s)
     }

@@ -99,6 +99,16 @@ test "a tab that slept through another's best goes back to that one, and not its
   expect tab.texts(css("[aria-checked=false]")) == ["3"]
 }
 
+test "a tab that slept through another's lock doesn't go back past it, and says so" {
+  tab = open_tab("/")
+  for number in [2, 1] { tab.click("Switch {number}") }
+  game = `{"setting":3,"best":2,"locks":1}`
+  tab.store(:local, "games", "\{\"{first_plan}\":{game}}", is_heard: false)
+  tab.click("Back to best")
+  expect tab.texts(css("[aria-checked=false]")) == ["1", "2"]
+  expect tab.is_visible("Unlock switch 1 to go back to your best.")
+}
+
 test "a game from before there were locks opens as it was, with nothing to undo" {
   tab = open_tab("/night/1")
   game = `{"setting":2,"best":10,"hinted":[0]}`

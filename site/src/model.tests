@@ -26,11 +26,13 @@ type Step =
   | unlock_all
   | undo
   | redo
+  | back_to_best
 
 type Model {
   off: List<Int> = [],
   locked: List<Int> = [],
   best: Int? = none,
+  best_off: List<Int>? = none,
   told: List<Int> = [],
   caught: List<Int> = [],
   // What was off and locked after each step. No walk here is long enough to forget any.
@@ -118,6 +120,13 @@ fn take_step(step: Step, edit model: Model, tab: BrowserTab) {
       tab.press("y")
       model.go_to(model.at + 1)
     }
+    :back_to_best => {
+      tab.press("b")
+      if model.best_off is some(off)
+          and model.locked.all(number => off.has(number) == model.off.has(number)) {
+        model.off = off
+      }
+    }
   }
 
   if model.trail[model.at] != (model.off, model.locked) {
@@ -126,7 +135,10 @@ fn take_step(step: Step, edit model: Model, tab: BrowserTab) {
     model.trail.push((model.off, model.locked))
   }
 
-  if model.is_solved() { model.best = max(model.best else 0, model.score()) }
+  if model.is_solved() and model.score() > (model.best else -1) {
+    model.best = model.score()
+    model.best_off = model.off
+  }
 }
 
 fn expect_floor(tab: BrowserTab, model: Model, row: Int) {
@@ -163,6 +175,7 @@ fn expect_page(tab: BrowserTab, model: Model) {
   expect tab.is_disabled("Unlock all") == model.locked.is_empty()
   expect tab.is_disabled("Undo") == (model.at == 0)
   expect tab.is_disabled("Redo") == (model.at == model.trail.size - 1)
+  expect tab.is_disabled("Back to best") == (model.best_off is none or model.best_off == model.off)
 }
 
 fn play(steps: [Step]) {
@@ -172,6 +185,16 @@ fn play(steps: [Step]) {
   for step in steps {
     take_step(step, edit model, tab)
     expect_page(tab, model)
+  }
+}
+
+fn play_in_two_tabs(steps: [Step], seed: Int) {
+  tabs = List.filled_by(2, _ => open_tab("/tower?plan=P1L2A1X4N1T3-Q4B1R2A1N1D3"))
+  var rng = random.new(seed), model = Model {}
+  take_step(:throw(4), edit model, tabs[0])  // So that there's a word to lock, and a best.
+  for _ in 0..45 {
+    take_step(steps[rng.below(steps.size)], edit model, tabs[rng.below(2)])
+    expect_page(tabs[rng.below(2)], model)
   }
 }
 
@@ -194,11 +217,15 @@ test "two tabs agree with a plain model as either locks, throws, undoes and take
     :all_lights_on, :hint, :reload, :lock_word, :unlock_all, :undo, :undo, :undo, :redo, :redo,
   ]
   for number in 1..=4 { steps.extend([:throw(number), :padlock(number)]) }
-  tabs = List.filled_by(2, _ => open_tab("/tower?plan=P1L2A1X4N1T3-Q4B1R2A1N1D3"))
-  var rng = random.new(each(0..4)), model = Model {}
-  take_step(:throw(4), edit model, tabs[0])  // So that there's a word to lock.
-  for _ in 0..45 {
-    take_step(steps[rng.below(steps.size)], edit model, tabs[rng.below(2)])
-    expect_page(tabs[rng.below(2)], model)
+  play_in_two_tabs(steps, each(0..4))
+}
+
+test "two tabs agree with a plain model as either goes back to the best, with and without locks" {
+  set_time_limit(120s)
+  var steps: List<Step> = [:all_lights_on, :reload, :unlock_all, :undo, :undo, :redo]
+  for number in 1..=4 {
+    steps.extend([:throw(number), :throw(number), :padlock(number), :back_to_best])
   }
+
+  play_in_two_tabs(steps, each(0..4))
 }

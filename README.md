@@ -31,7 +31,7 @@ Serve it at the top of a site, with index.html for every address that isn't a fi
 - It puts the switches on your best answer for that tower, in one step, however long ago you found it. Of two answers that are equally dark, your best is the one that you found first.
 - It can't be pressed before the tower has been solved, or while the switches stand on that answer.
 - It never changes your best or your locks, and never shows you an answer that you haven't found. One Undo puts back every switch that it moved.
-- **If it would have to move a locked switch, it moves nothing,** and names the switches to unlock. The ticket didn't speak of locks, but a locked switch never moves, and moving just the others could land on an answer that you haven't found. It goes by your best alone, so it tells nothing of a darker answer.
+- **If it would have to move a locked switch, it moves nothing,** and names the switches to unlock. Its button stays pressable, so that it can say so. A locked switch never moves, and moving just the others could land on an answer that you haven't found. It goes by your best alone, so it tells nothing of a darker answer.
 
 ## The rules that it keeps
 
@@ -44,11 +44,12 @@ Serve it at the top of a site, with index.html for every address that isn't a fi
 - A setting is accepted if and only if every floor spells a listed word, whether or not anyone planned it.
 - Some accepted setting has the darkest possible score, and none has a darker one. A tower is refused as unsolvable only if no setting solves it. The count of answers counts each one once.
 - The birds that get through are the score's share of the darkest possible, rounded down. So of two answers, the darker lets more through, and all 100 get through just when the answer is as dark as possible.
-- No move lowers your best score. Your best is always a real answer, and is either the one that was saved or one that your switches have stood on.
+- No move lowers your best score, and only a darker answer replaces your best. Your best is always a real answer, and is either the one that was saved or one that your switches have stood on.
 - You're credited with the birds of your best answer, and with none for an unsolved tower. The season's total is the sum of those.
 - No move throws a locked switch, and that includes Undo and Redo. All lights on turns on every other switch, and keeps the locks.
 - Locking or unlocking a switch changes no other lock. Locking a word adds just the switches on its floor, and a floor that isn't a word adds none.
-- A throw, All lights on or a change of the locks is a step just when it changes something. Undo takes it back, a new step leaves nothing to redo, and the last 50 are kept.
+- Back to best puts the switches on your best answer, unless you have none or a locked switch would have to move, and then it moves nothing. It never changes your best, your locks or your hints. The locks that are found to be in its way are just those that stand the other way in your best.
+- A throw, All lights on, Back to best or a change of the locks is a step just when it changes something. Undo takes it back, a new step leaves nothing to redo, and the last 50 are kept.
 - Undo and then Redo leaves the game just as it was. No move takes back a hint, or changes which settings are accepted or the darkest possible score.
 - Unless every bird is getting through, a hint flags the lowest-numbered wrong lock that has no flag. A switch has its flag just when a hint has flagged it and it's locked the wrong way.
 - With no lock to flag, a hint names a floor's word in the darkest answer, and goes to the highest floor where that's news. Whenever each hinted floor spells its word, either every bird gets through or there's another hint to take.
@@ -60,7 +61,7 @@ Serve it at the top of a site, with index.html for every address that isn't a fi
 - What's in the list is only tested.
 - The proofs of saving are about the games once they've been read. Turning them into JSON and back, making the move on the newest ones, and keeping them in the browser, are only tested. Someone who edits their own storage can give themselves any real answer as a best.
 - Putting a plan in an address, and getting it out again, is only tested. The tests cut two links at every character, and check that a tower has one saved game by either form of link.
-- No proof says what a view draws, or which move a button makes.
+- No proof says what a view draws, which move a button makes or when it can be pressed.
 
 ### Checked on every call
 
@@ -70,10 +71,11 @@ A made tower's darkest answer spells its message, no other answer ties with it, 
 
 - That the word list, the season's wiring and answers, the towers of every night of 2027 and the form of a link don't change.
 - That the maker finds a wiring, which is tried on generated messages and on every night of 2027, how it splits a message into words, and the reasons that it gives for refusing them.
-- That games outlast a reload, a second tab and a damaged game beside them, that two tabs share their locks, flags and steps, and that a game from before locks opens as it was.
-- That at 360 by 640, each season tower's floors, switches, padlocks and Undo show without scrolling. The tallest have about 13 pixels to spare, so larger text or a wider font can undo that.
+- That games outlast a reload, a second tab and a damaged game beside them, that two tabs share their locks, flags, steps and best, and that a game from before locks opens as it was and can go back to its best.
+- That at 360 by 640, each season tower's floors, switches, padlocks and Undo show without scrolling. The tallest have about 13 pixels to spare, so larger text or a wider font can undo that. All six tools share Undo's row there, and where they don't fit, Back to best drops below the others.
+- That a repeated notice shows once, and is added anew to the live region that a screen reader follows. No real screen reader has been tried.
 - That the workshop's draft outlasts a reload, and that keeping it leaves the games alone.
-- What the page says, and tells a screen reader. Page tests play the whole season, and compare one tower with a plain model under each of its settings and through random moves, locks and steps in two tabs.
+- What the page says, and tells a screen reader. Page tests play the whole season, and compare one tower with a plain model under each of its settings and through random moves, locks, steps and returns to the best in two tabs.
 - That dark windows look dark, lit ones look lit, and their letters can be read, in a high-contrast theme too. test/lights.py checks that in pictures of the first tower, so it needs `--scripts`, Python 3.10 and Chromium.
 - That the birds which get through end up past the tower, and that the rest stay by its roof. With reduced motion they stand still, clear of any words.
 
@@ -113,7 +115,7 @@ It's all in site/src. The files in the first two rows have no vars or views.
 | Writing and making towers | plan, link, weave, maker, message, season, nightly, wiring |
 | The browser's storage and clipboard | progress, draft, copying |
 | Screens | app, layout, city, tonight, workshop, play, help |
-| Their parts | stage, facade, switchboard, padlock, report, birds, scenery |
+| Their parts | stage, facade, switchboard, padlock, report, notice, birds, scenery |
 
 The page uses Stet's look, icons, dialog, shortcuts and toasts. It leaves out these parts.
 

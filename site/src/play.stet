@@ -56,8 +56,12 @@ fn tell_of_hint(before: Game, after: Game) {
 fn tell_of_locks_in_the_way(game: Game) {
   var numbers = game.locks_in_the_way().map(circuit => "{circuit + 1}")
   last = numbers.pop() else return
-  switches =
-    if numbers.is_empty() { "switch {last}" } else { "switches {numbers.join(", ")} and {last}" }
+  switches = if numbers.is_empty() {
+    "switch {last}"
+  } else {
+    "switches {numbers.join(", ")} and {last}"
+  }
+
   notice.show("Unlock {switches} to go back to your best.")
 }
 

@@ -37,31 +37,51 @@ Serve it at the top of a site, with index.html for every address that isn't a fi
 
 ### Proved, for every tower and every setting
 
-- Every window is on exactly one circuit. A tower has at most twelve switches, and each one reaches at least two floors. A tower that keeps these rules, with two to seven equal floors of up to nine windows, is never refused as malformed.
+A *setting* is one way for the switches to stand. A *move* is anything that you do to a game: a step, a hint, Undo or Redo.
+
+**Towers and answers**
+
+- Every window is on exactly one circuit. A tower has two to seven floors of the same width, which is at most nine windows. It has at most twelve switches, and each one reaches at least two floors.
+- A tower is refused only if it breaks those rules, or if no setting solves it.
 - Throwing an unlocked switch changes its own circuit and no other.
-- A floor reads as its lit letters from left to right. The score is the number of dark windows in the whole tower.
-- The lookup finds every word in the list, and nothing else.
-- A setting is accepted if and only if every floor spells a listed word, whether or not anyone planned it.
-- Some accepted setting has the darkest possible score, and none has a darker one. A tower is refused as unsolvable only if no setting solves it. The count of answers counts each one once.
-- The birds that get through are the score's share of the darkest possible, rounded down. So of two answers, the darker lets more through, and all 100 get through just when the answer is as dark as possible.
-- No move lowers your best score, and only a darker answer replaces your best. Your best is always a real answer, and is either the one that was saved or one that your switches have stood on.
+- A floor reads as its lit letters from left to right, and counts as a word just when that's in the list.
+- A setting is an answer just when every floor spells a word, whether or not anyone planned it. The number of answers counts each one once.
+
+**Scores and birds**
+
+- The score is the number of dark windows in the whole tower. Some answer has the darkest possible score, and none has a darker one.
+- The birds that get through are the score's share of the darkest possible, rounded down. So a darker answer always lets more through, and all 100 get through just when the answer is as dark as possible.
+- Only a darker answer replaces your best, so no move lowers it. Your best is always a real answer, which was either in your saved game or one that your switches have stood on.
 - You're credited with the birds of your best answer, and with none for an unsolved tower. The season's total is the sum of those.
-- No move throws a locked switch, and that includes Undo and Redo. All lights on turns on every other switch, and keeps the locks.
-- Locking or unlocking a switch changes no other lock. Locking a word adds just the switches on its floor, and a floor that isn't a word adds none.
-- Back to best puts the switches on your best answer, unless you have none or a locked switch would have to move, and then it moves nothing. It never changes your best, your locks or your hints. The locks that are found to be in its way are just those that stand the other way in your best.
-- A throw, All lights on, Back to best or a change of the locks is a step just when it changes something. Undo takes it back, a new step leaves nothing to redo, and the last 50 are kept.
-- Undo and then Redo leaves the game just as it was. No move takes back a hint, or changes which settings are accepted or the darkest possible score.
-- Unless every bird is getting through, a hint flags the lowest-numbered wrong lock that has no flag. A switch has its flag just when a hint has flagged it and it's locked the wrong way.
-- With no lock to flag, a hint names a floor's word in the darkest answer, and goes to the highest floor where that's news. Whenever each hinted floor spells its word, either every bird gets through or there's another hint to take.
-- What's saved after a move is taken up again with that move made, and nothing else changed but a better best. No other tower's game is touched. The page writes to storage only to make a move or to keep the workshop's draft.
-- The plan in a link from the workshop reads back as the tower that it was made from, and is refused if it's been cut short at any character. A whole plan in the older form reads back too, and no two towers have the same plan.
+- No move changes which settings are answers, or the darkest possible score.
+
+**Locks and steps**
+
+- No move throws a locked switch, not even Undo or Redo. All lights on turns on every unlocked switch, and keeps the locks.
+- Locking or unlocking a switch changes no other lock. Locking a word locks just the switches on its floor, and a floor that isn't a word can't be locked.
+- Back to best puts the switches on your best answer. It moves nothing if you have no best, or if a locked switch would have to move, and then it finds just the locks that are in the way. It never changes your best, your locks or your hints.
+- A throw, All lights on, Back to best or a change of the locks is a step just when it changes something. One Undo takes it back, a new step leaves nothing to redo, and the last 50 are kept.
+- Undoing a step and then redoing it leaves the game just as it was.
+
+**Hints**
+
+- There's no hint while all 100 birds are getting through, and no move takes a hint back.
+- A hint flags the lowest-numbered wrong lock that has no flag. A switch has its flag just when a hint has flagged it and it's locked the wrong way.
+- With no lock to flag, a hint names a floor's word in the darkest answer. It takes the highest floor that hasn't had a hint and doesn't already spell that word.
+- Whenever each hinted floor spells its word, either every bird gets through or there's another hint to take.
+
+**Saved games and links**
+
+- A move changes its tower's saved game just as these rules say, and touches no other tower's. The page writes to storage only to make a move or to keep the workshop's draft.
+- A tower's *plan* is its letters and wiring, written as text. No two towers have the same plan, so no two share a saved game.
+- The plan in a link from the workshop gives back the tower that it was made from, and is refused if it's been cut short at any character. A whole plan in the older form gives back its tower too.
 
 ### Where the proofs stop
 
-- What's in the list is only tested.
-- The proofs of saving are about the games once they've been read. Turning them into JSON and back, making the move on the newest ones, and keeping them in the browser, are only tested. Someone who edits their own storage can give themselves any real answer as a best.
-- Putting a plan in an address, and getting it out again, is only tested. The tests cut two links at every character, and check that a tower has one saved game by either form of link.
-- No proof says what a view draws, which move a button makes or when it can be pressed.
+- **The screen.** What the page draws, what its notices say, which move a button or a key makes and when a button can be pressed are only tested.
+- **Words.** What's in the list is only tested, and so is the help's search of it.
+- **Saving.** The proofs are about games once they've been read from the browser. Writing them there, reading them back and keeping two tabs in step are only tested, and a killed browser or two tabs saving at once can still lose a move, even a new best. Someone who edits their own storage can give themselves any real answer as a best.
+- **Links.** Putting a plan in an address, and getting it out again, is only tested. The tests cut two links at every character, and check that a tower has one saved game by either form of link.
 
 ### Checked on every call
 

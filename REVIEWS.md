@@ -24,3 +24,28 @@ Each was seen, and could be what you want. The ones that cost a player most come
 6. **Hand-made and older links can mislead.** On `/tower?plan=aA1I2-I1A2z&clue=`, press L 1, H, U, 2 and L 1. Switch 1 is flagged as wrong while all 100 birds get through. The cut older link `/tower?plan=W4A5L3L5E2T1L6-A5N4T3T6H2E2M1` still opens, as ALL AT.
 7. **A screen reader isn't told the word that a hint names.** On night 3, press H. "try WE" appears beside the top floor, but no live region changes. A hint that flags a lock is announced.
 8. **README.md is wrong about a tab from before locks.** It says that such a tab's next move drops every game's locks, flags and steps. With a tab of 8708d3f left open while today's page saved a game, nothing was dropped. The old tab said "Your changes couldn't be saved on this device", and its own moves weren't kept.
+
+## 2027-01-09, of f06f570 (a second look)
+
+**No bug was found.** This looked where the review above didn't, and its eight points are still open. All of it was on the built page, in Chromium, with no real phone or screen reader.
+
+### Tried
+
+- Every answer of every season tower, in one sitting, up to 1,200 birds. The words and the birds matched a solver written apart from the program.
+- Every night of 2027 to 2029 in one tab, against that solver. Each has one darkest answer, which fits its clue and the score shown. The browser's towers for 2027 are the ones that the tests pin, and memory stayed level.
+- 190 messages in the workshop, with one-letter, eight-letter and repeated words among them. One was refused (point 2), and the solver found each of the others as its tower's one darkest answer. Also typing in the middle of the field, an input method, a paste of 100,000 words, the real clipboard and eight more clues.
+- Moving between screens, Back and Forward, going offline, a script that fails to load, a frozen tab that wakes after another's moves, site data cleared during play, and a processor six times slower (each screen tried opened within a second).
+- Tab, Space and Enter alone, a held Enter, keys while the help is open, and L followed by other keys.
+- Touch on every window of nights 11 and 12 and of two very narrow towers, at three sizes, and quick repeated taps. One tap was missed, straight after the script had scrolled the page, and wasn't after a pause.
+- Six browser languages, two of them right to left, and dates that a time zone or a calendar skipped.
+
+### For the owner to decide
+
+Each was seen, and could be what you want. The ones that most players would meet come first.
+
+1. **Night 11 can spell an obscenity, one throw from its darkest answer.** Throw 1, 8 and 9, and the top floor reads CUNT, in its windows and beside them. It does so too if you throw 9 on COUNT THEM AS THEY CROSS THE MOON. It gets no tick. Some nightly towers open with one inside a floor, such as WHOREVER on `/date/2027-03-30` and NYLCOONS on `/date/2028-04-26`. Rewiring a tower would strand its saved games.
+2. **The list has no eight-letter word that ends in -ED, and just 14 in -ING,** though it has over 1,000 of each with seven letters. "Thinking of you", "You promised me" and "We finished it" are all refused. SLEEPING, WATCHING, HAPPENED and MIGRATED are missing too. README.md says that the list is final and lacks some real words, but the help promises "everyday words of up to eight letters".
+3. **A new message keeps the last one's clue.** Make a tower with the clue "Our secret, Sam", and then wire "see you at work" for someone else. Its link carries "Our secret, Sam". The clue's field shows it, but was hidden while the new message was typed.
+4. **A draft can outlast the browser.** With Chromium set to reopen its tabs, wire "will you marry me", quit and start it again. The workshop shows the message and its link. README.md says that a draft lasts as long as its tab, "so that the device's next user doesn't see" it.
+5. **Chromium's forced dark mode makes lit windows look dark.** With `--enable-features=WebContentsForceDark` on a system with a light theme, night 1's lit windows are dark brown. With the same mode emulated, a solved floor's letters are cream on pale green, and hard to read. With a dark theme emulated as well, the windows look right.
+6. **Saves that are cut short lose every game, with no notice.** Solve nights 1 and 2, and take the last 20 characters off `games` in local storage. The season shows 0 birds, though night 1's game is whole and README.md says that "the others are kept". The old text stays under `games.unread`, which the page offers no way to restore. I could only cause this by hand.

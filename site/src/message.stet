@@ -1,5 +1,6 @@
 // Turns what someone types into a tower that hides it.
 import unicode
+import ./barred
 import ./maker
 import ./puzzle { Puzzle }
 import ./setting { all_on, max_switches }
@@ -66,6 +67,8 @@ pub fn hide(text: Str, seed: Int) -> Puzzle {
   claim if succeeds {
     maker.has_one_darkest(result) and not result.tower.is_solved(all_on)
   }
+
+  claim if succeeds { barred.is_clean(result.tower, words_in(text)) }
 
   message = words_in(text)
   if message.size < 2 { fail Problem.too_short }

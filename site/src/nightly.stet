@@ -1,6 +1,7 @@
 // A tower for every date. The date is its only seed, so everyone gets the same one.
 import random
 import time
+import ./barred
 import ./maker
 import ./season { Night }
 
@@ -26,6 +27,8 @@ const last_names = "Tower House Plaza Heights Point Court Wharf"
 pub fn has_night(day: time.Date) -> Bool { day.year >= 1 }
 
 pub fn night_of(day: time.Date) -> Night? {
+  claim if result is some(night) { barred.is_clean(night.puzzle.tower, []) }
+
   if not has_night(day) { return none }
   seed = Int(day.day_number())
   var rng = random.new(seed)

@@ -1,7 +1,8 @@
 // Wires a tower whose darkest answer spells a given message. It only guesses: each guess is
 // searched like any other tower, and is thrown away unless the message really is its one darkest
-// answer.
+// answer, and no setting shows a barred word.
 import random { Rng }
+import ./barred
 import ./puzzle { Puzzle, answers }
 import ./setting { Circuit, Setting, all_on }
 import ./tower { Floor, Letter, Tower, Window }
@@ -10,10 +11,17 @@ import ./weave { Role, Row, Rows }
 const tries_with_covers = 300
 const most_tries = 400
 
-// Returns none if no wiring turned up.
-pub fn wire(message: List<Text>, width: Int, switch_count: Int, seed: Int) -> Puzzle? {
+// Returns none if no wiring turned up. A floor is excused a barred word that its own word has.
+pub fn wire(
+  message: List<Text>,
+  width: Int,
+  switch_count: Int,
+  seed: Int,
+  own_words: [Text] = [],
+) -> Puzzle? {
   claim if result is some(made) { made.tower.readings(made.darkest) == message }
   claim if result is some(made) { has_one_darkest(made) and not made.tower.is_solved(all_on) }
+  claim if result is some(made) { barred.is_clean(made.tower, own_words) }
 
   var rng = random.new(seed)
   choices = message.map(word => weave.rows_for(word, width))
@@ -21,7 +29,8 @@ pub fn wire(message: List<Text>, width: Int, switch_count: Int, seed: Int) -> Pu
     uses_covers = attempt < tries_with_covers
     guess = guess_tower(choices, width, switch_count, uses_covers, edit rng) else continue
     made = Puzzle.of(guess) else continue
-    if made.tower.readings(made.darkest) == message and is_fair(made) { return made }
+    if made.tower.readings(made.darkest) != message or not is_fair(made) { continue }
+    if barred.allows(made.tower, own_words) { return made }
   }
 
   none

@@ -81,7 +81,9 @@ pub fn hide(text: Str, seed: Int) -> Puzzle {
 
   // A lopsided message, such as A MIDNIGHT, can't spread many circuits over more than one floor.
   for switch_count in reverse 2..=min(2 * message.size, max_switches) {
-    if maker.wire(message, width, switch_count, seed) is some(made) { return made }
+    if maker.wire(message, width, switch_count, seed, own_words: message) is some(made) {
+      return made
+    }
   }
 
   fail Problem.no_wiring

@@ -61,6 +61,13 @@ test "a game that was saved for a date is still there" {
       "20",
     ),
     (
+      "2027-01-09",
+      "B3O7W1V6E1L10D8D5-C5T6T2E4A10L3T5S9-C2O6A7L3L4E9R9S9"
+        + "-O8D1R1I1V10E4R7L5-G10I5R3A2Y7E9E6R9-R2D6I10V7N5E4R4S3",
+      305,
+      "22",
+    ),
+    (
       "1969-12-31",
       "O4B10O7L5D8U2L3Y3-L5S2O9O1N10E6R6S7-S10T3I9S2N8G5R4Y3"
         + "-A3R9O7U10N8C4D5S2-Q10U9I1I4E8S6T7S6-D1T6U9E2N5E7R6S8",

@@ -33,6 +33,14 @@ Serve it at the top of a site, with index.html for every address that isn't a fi
 - It never changes your best or your locks, and never shows you an answer that you haven't found. One Undo puts back every switch that it moved.
 - **If it would have to move a locked switch, it moves nothing,** and names the switches to unlock. Its button stays pressable, so that it can say so. A locked switch never moves, and moving just the others could land on an answer that you haven't found. It goes by your best alone, so it tells nothing of a darker answer.
 
+## Barred words
+
+- A floor *shows* a word if it's anywhere in the floor's reading, as one unbroken run. No season, nightly or workshop tower shows a barred word, under any setting.
+- **Only these words are barred:** the fourteen obscenities and 27 slurs in [site/src/barred.stet](site/src/barred.stet). A floor can still show any other rude word, and nothing looks down a column or across floors.
+- The one exception is a workshop floor whose own word has a barred word's letters in order, like COUNT or RACCOON. It may show that barred word, and no other. No message is refused for this, and links that people open aren't checked.
+- Nights 8 and 11 each have one window on another switch than at first, and the same answers. Their games are still saved under their first plans.
+- A night is rewired only if its first wiring could show a barred word, as 33 of 2027's could. It keeps its name, clue and message, and its game starts afresh.
+
 ## The rules that it keeps
 
 ### Proved, for every tower and every setting
@@ -73,7 +81,7 @@ A *setting* is one way for the switches to stand. A *move* is anything that you 
 **Saved games and links**
 
 - A move changes its tower's saved game just as these rules say, and touches no other tower's. The page writes to storage only to make a move or to keep the workshop's draft.
-- A tower's *plan* is its letters and wiring, written as text. No two towers have the same plan, so no two share a saved game.
+- A tower's *plan* is its letters and wiring, written as text. No two towers have the same plan. No two share a saved game either, except that nights 8 and 11 each share theirs with their own first wiring.
 - The plan in a link from the workshop gives back the tower that it was made from, and is refused if it's been cut short at any character. A whole plan in the older form gives back its tower too.
 
 ### Where the proofs stop
@@ -85,11 +93,12 @@ A *setting* is one way for the switches to stand. A *move* is anything that you 
 
 ### Checked on every call
 
-A made tower's darkest answer spells its message, no other answer ties with it, and the tower doesn't start out solved. The maker guesses wirings until one passes those checks, and it's proved to return no other.
+A made tower's darkest answer spells its message, no other answer ties with it, and the tower doesn't start out solved. No setting of a nightly or workshop tower shows a barred word, but for the one exception. The maker guesses wirings until one passes those checks, and it's proved to return no other. Finding which barred words a workshop floor's own word excuses is only tested.
 
 ### Only tested
 
 - That the word list, the season's wiring and answers, the towers of every night of 2027 and the form of a link don't change.
+- That no setting of a season tower shows a barred word, and that nights 8 and 11 have the answers and the saved games that they had.
 - That the maker finds a wiring, which is tried on generated messages and on every night of 2027, how it splits a message into words, and the reasons that it gives for refusing them.
 - That games outlast a reload, a second tab and a damaged game beside them, that two tabs share their locks, flags, steps and best, and that a game from before locks opens as it was and can go back to its best.
 - That at 360 by 640, each season tower's floors, switches, padlocks and Undo show without scrolling. The tallest have about 13 pixels to spare, so larger text or a wider font can undo that. All six tools share Undo's row there, and where they don't fit, Back to best drops below the others.
@@ -131,8 +140,8 @@ It's all in site/src. The files in the first two rows have no vars or views.
 
 | Job | Files |
 |-|-|
-| The rules | words, setting, tower, puzzle, flock, locks, history, game, saves |
-| Writing and making towers | plan, link, weave, maker, message, season, nightly, wiring |
+| The rules | words, barred, setting, tower, puzzle, flock, locks, history, game, saves |
+| Writing and making towers | plan, link, weave, maker, message, season, rewired, nightly, wiring |
 | The browser's storage and clipboard | progress, draft, copying |
 | Screens | app, layout, city, tonight, workshop, play, help |
 | Their parts | stage, facade, switchboard, padlock, report, notice, birds, scenery |

@@ -1,4 +1,5 @@
 import test_tabs { css, open_tab }
+import ./rewired
 
 with test_tabs
 
@@ -32,7 +33,7 @@ test "only the floors that spell a word are ticked" {
 }
 
 test "a floor that reads OK is ticked" {
-  tab = open_tab("/night/8")
+  tab = open_tab("/tower?plan={rewired.mirror_building.first}")
   for number in [2, 4, 5, 7, 9] { tab.click("Switch {number}") }
   expect tab.texts(css(".reading"))[2] == "OK" and tab.texts(css(".spelled .reading")) == ["OK"]
 }

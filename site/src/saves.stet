@@ -5,8 +5,8 @@ import ./history { History, Position }
 import ./locks {
   Locks, are_free, is_locked, no_locks, unlocked_on, with_floor, with_lock, without_lock,
 }
-import ./plan
 import ./puzzle { Puzzle }
+import ./rewired { key_of }
 import ./setting { Circuit, Setting, all_on, thrown }
 
 // Settings are saved in place of scores, so that each one is checked again when it's read.
@@ -21,7 +21,7 @@ pub data SavedGame {
 
 SavedGame is Json
 
-// A game is filed under its tower's plan, so it can never be taken up on a different tower.
+// A game is filed under its tower's key, so it can never be taken up on a different tower.
 pub type Saves = Map<Text, SavedGame>
 
 pub type Move =
@@ -49,7 +49,7 @@ fn salvage(text: Str) -> Saves? {
 }
 
 pub fn resume(saves: Saves, puzzle: Puzzle) -> Game {
-  spec saved = saves.get(plan.write(puzzle.tower)) else SavedGame {}
+  spec saved = saves.get(key_of(puzzle.tower)) else SavedGame {}
   claim result.puzzle == puzzle
     and result.hinted == saved.hinted
     and result.flagged == saved.flagged
@@ -64,7 +64,7 @@ pub fn resume(saves: Saves, puzzle: Puzzle) -> Game {
     result.best is some(best) and puzzle.tower.darkness(best) >= puzzle.tower.darkness(before)
   }
 
-  found = saves.get(plan.write(puzzle.tower)) else return Game(puzzle)
+  found = saves.get(key_of(puzzle.tower)) else return Game(puzzle)
   Game(
     puzzle,
     setting: found.setting,
@@ -134,7 +134,7 @@ pub fn make(edit saves: Saves, move: Move, puzzle: Puzzle) {
 
   // No other tower's game is touched.
   claim every key: Text {
-    key == plan.write(puzzle.tower) or saves.get(key) == (old saves).get(key)
+    key == key_of(puzzle.tower) or saves.get(key) == (old saves).get(key)
   }
 
   var game = resume(saves, puzzle)
@@ -154,7 +154,7 @@ pub fn make(edit saves: Saves, move: Move, puzzle: Puzzle) {
 
   spec moved = game
   prove follows(moved, before, move)
-  saves[plan.write(puzzle.tower)] = SavedGame {
+  saves[key_of(puzzle.tower)] = SavedGame {
     setting: game.setting,
     best: game.best,
     hinted: game.hinted,

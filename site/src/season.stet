@@ -2,6 +2,7 @@
 // and the rest were picked from the maker's towers. The darkest answer of each one is a message.
 import ./plan
 import ./puzzle { Puzzle }
+import ./rewired
 
 // A puzzle, with the words that go round it. The afterword is shown with the darkest answer.
 pub data Night { name: Text, clue: Text, afterword: Text, puzzle: Puzzle }
@@ -67,10 +68,7 @@ pub fn nights() -> List<Night> {
       name: "The Mirror Building",
       clue: "Why a window fools a bird.",
       afterword: "A grid of dots on the outside of a pane tells a bird that it’s there.",
-      puzzle: puzzle(
-        "A7G3L1A5S4S4Y8B7-C5A1N3D7C8E8L8S8-L7C2P7L5O6O4C9K1"
-          + "-F8L5L7I3C8K1E4R8-O6P1V7L2E3N4T9Y2-S5K6N2A2P9P9Y3F7"
-      ),
+      puzzle: puzzle(rewired.mirror_building.now),
     },
     Night {
       name: "Harbor Point",
@@ -94,10 +92,7 @@ pub fn nights() -> List<Night> {
       name: "The Observatory",
       clue: "How to take a census with a telescope, on a bright night.",
       afterword: "Before radar took over, that’s how night migration was measured.",
-      puzzle: puzzle(
-        "R8E8C3O9U12N6T11S8R1-T12H9E3M4A10T10D5E7R2-A4A1S6E10Q2U7E2L7S10"
-          + "-T4C10H11E3U5E2F1R7Y9-C3R9O12C8U8S6E8S11E5-W8R8I8R5T6H11E12E1C1-M4N2O12T10I7O3N9S2I5"
-      ),
+      puzzle: puzzle(rewired.observatory.now),
     },
     Night {
       name: "The Spire",

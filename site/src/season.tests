@@ -20,11 +20,17 @@ test "the darkest answers are the season's messages" {
   ]
 }
 
-// A game is saved under its tower's plan, so even a changed decoy strands the games saved for it.
+// Even a changed decoy strands a tower's saved games, unless it's listed in rewired.stet.
+test "the towers keep the keys that their games are saved under" {
+  keys = nights().map(it => rewired.key_of(it.puzzle.tower)).join(" ")
+  expect codec.hex(sha256.sha256(keys))
+    == "628a3c88e6448bbfacdb434afb8d598107a55df54b2d9c24c99d6637998c7fa5"
+}
+
 test "the towers keep their wiring" {
   plans = nights().map(it => plan.write(it.puzzle.tower)).join(" ")
   expect codec.hex(sha256.sha256(plans))
-    == "628a3c88e6448bbfacdb434afb8d598107a55df54b2d9c24c99d6637998c7fa5"
+    == "cd5336c8fd2103c97b54093f447d59cb15f9c99bd7d3bb91c5e20a1799b3b471"
 }
 
 // A best is saved as a setting, and its birds are a share of the darkest score. So an answer that

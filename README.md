@@ -40,6 +40,7 @@ Serve it at the top of a site, with index.html for every address that isn't a fi
 - The one exception is a workshop floor whose own word has a barred word's letters in order, like COUNT or RACCOON. It may show that barred word, and no other. No message is refused for this, and links that people open aren't checked.
 - Nights 8 and 11 each have one window on another switch than at first, and the same answers. Their games are still saved under their first plans.
 - A night is rewired only if its first wiring could show a barred word, as 33 of 2027's could. It keeps its name, clue and message, and its game starts afresh.
+- If a draft from an older page has a tower that breaks the rule, the workshop keeps its message and clue, and offers no link until it's wired again.
 
 ## The rules that it keeps
 

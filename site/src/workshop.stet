@@ -2,6 +2,7 @@
 import browser
 import icons { Icon }
 import router
+import ./barred
 import ./copying { Copier }
 import ./draft { Draft }
 import ./facade { Facade }
@@ -21,22 +22,27 @@ const longest_clue = 100
 
 fn puzzle_of(found: Tower?) -> Puzzle? { Puzzle.of(try found) }
 
+fn message_of(puzzle: Puzzle) -> List<Text> { puzzle.tower.readings(puzzle.darkest) }
+
+// What's in storage may have been edited, or wired by an older page that barred no words.
+fn to_show(kept: Puzzle?) -> Puzzle {
+  if kept is some(puzzle) and barred.allows(puzzle.tower, message_of(puzzle)) { return puzzle }
+  Puzzle.of(draft.sample_tower) else panic("the sample has no answer")
+}
+
 view Workshop() at "/make" in Layout {
   var traced: Circuit? = none
   var problem = ""
   live written = draft.current.plan
-
-  // What's in storage may have been edited.
-  live made = puzzle_of(plan.read(@written))
-    else Puzzle.of(draft.sample_tower)
-    else panic("the sample has no answer")
+  live kept = puzzle_of(plan.read(@written))
+  live made = to_show(@kept)
 
   // The preview stands on the darkest answer until its windows are pressed.
   var tried: Setting? = none
   live preview = Game(@made, setting: @tried else @made.darkest)
 
   // The link is withheld while the tower hides something other than what's in the field.
-  live is_current = message.words_in(draft.current.text) == @made.tower.readings(@made.darkest)
+  live is_current = message.words_in(draft.current.text) == message_of(@made)
 
   fn write(text: Str) {
     @problem = ""

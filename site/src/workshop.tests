@@ -184,6 +184,25 @@ fn workshop_with(text: Str, written: Str, clue: Str = "") -> BrowserTab {
 // The link, less the name of the site.
 fn address_in(tab: BrowserTab) -> Text { "/" + tab.value("Link to send").split_n('/', 4)[3] }
 
+// With every light on, its top floor reads SHIT.
+const hit_it = "S2H1I1T1-I1X2T1Q2"
+
+test "a kept tower that can show a barred word isn't offered, and its words can be wired again" {
+  tab = workshop_with("Hit it", hit_it, clue: "Drums")
+  expect tab.texts(css(".reading"))[0] == "HAPPY" and not tab.is_visible("Copy the link")
+  tab.click("Wire the tower")
+  expect tab.texts(css(".reading")) == ["HIT", "IT"] and tab.value(clue_field) == "Drums"
+}
+
+test "a message whose own words have barred ones in them is wired, and outlasts a reload" {
+  tab = open_tab("/make")
+  tab.type(message_field, "Count my raccoon shirts")
+  tab.click("Wire the tower")
+  tab.reload()
+  expect tab.texts(css(".reading")) == ["COUNT", "MY", "RACCOON", "SHIRTS"]
+  expect tab.is_visible("Copy the link")
+}
+
 test "a link that's cut at the end of a floor is refused" {
   address = address_in(workshop_with("Let them pass", let_them_pass))
   friend = open_tab(address.cut_last('-').0, browser: "friend")

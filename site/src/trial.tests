@@ -1,13 +1,16 @@
+import random
 import test_tabs { BrowserTab, css, open_tab }
-import ./helpers { shown, shown_off }
+import ./helpers { press_each, shown, shown_off }
 
 with test_tabs
 
-// Wires a message, and returns its link without the name of the site.
+// The link, less the name of the site.
+fn link_in(tab: BrowserTab) -> Text { "/" + tab.value("Link to send").split_n('/', 4)[3] }
+
 fn wire(tab: BrowserTab, text: Str) -> Text {
   tab.type("Message, of two to seven words", text)
   tab.click("Wire the tower")
-  "/" + tab.value("Link to send").split_n('/', 4)[3]
+  link_in(tab)
 }
 
 // The workshop's preview shows which switches to throw.
@@ -36,4 +39,85 @@ test "solving your own tower doesn't give its message away to whoever opens the 
   friend.press("1")
   friend.close()
   expect maker.is_visible("“WILL YOU MARRY ME”") and shown_off(open_tab(link)) == "1"
+}
+
+// Between them, these make every kind of move.
+const keys = ["1", "2", "3", "4", "l 1", "l 2", "u", "r", "h", "b", "z", "y"]
+
+type Detour = reload | come_back | try_again | come_back_after_trying_another
+
+fn take_detour(tab: BrowserTab, detour: Detour) {
+  match detour {
+    :reload => tab.reload()
+    :come_back => {
+      tab.click("Season")
+      tab.back()
+    }
+    :try_again => {
+      tab.back()
+      tab.click("Try it yourself")
+    }
+    :come_back_after_trying_another => {
+      tab.click("Make a tower")
+      _ = wire(tab, "hello there")
+      try_and_solve(tab)
+      for _ in 0..2 { tab.back() }
+    }
+  }
+}
+
+fn game_in(tab: BrowserTab) -> List<Text> {
+  [".reading", ".hint", ".score dd", ".locked .lever", ".flagged .lever", ".tools :disabled"].map(
+    selector => shown(tab, selector)
+  )
+}
+
+fn kept_by_browser(tab: BrowserTab) -> List<(Text, Text?)> {
+  tab.stored_keys(:local).map(key => (key, tab.stored(:local, key)))
+}
+
+test "a trial plays like a new game in another browser, and leaves all that this one keeps alone" {
+  set_time_limit(120s)
+  (detour, has_saved_game) = (each(Detour.all), each(false, true))
+  var rng = random.new(2 * Int(detour) + if has_saved_game { 1 } else { 0 })
+  maker = open_tab("/make")
+  link = wire(maker, "good night")
+  if has_saved_game { press_each(open_tab(link), "2 h l 3") }
+  before = kept_by_browser(maker)
+
+  maker.click("Try it yourself")
+  stranger = open_tab(link, browser: "stranger")
+  var order = List.filled_by(keys.size, i => keys[i])
+  rng.shuffle(edit order)
+  for turn, pressed in order {
+    if turn % 4 == 3 { take_detour(maker, detour) }
+    for tab in [maker, stranger] { press_each(tab, pressed) }
+    expect game_in(maker) == game_in(stranger) and kept_by_browser(maker) == before
+  }
+}
+
+// Every tab starts with the sample as its draft, so having the tower doesn't make it a trial.
+test "in another tab, the address that a trial showed opens the link's saved game" {
+  maker = open_tab("/make")
+  link = if each(true, false) { wire(maker, "good night") } else { link_in(maker) }
+  try_and_solve(maker)
+  address = maker.address()
+  maker.close()
+
+  other = open_tab(address)
+  expect is_untouched(other)
+  other.press("1")
+  expect shown_off(open_tab(link)) == "1"
+}
+
+test "the link opens its saved game even in the trial's own tab" {
+  tab = open_tab("/make")
+  link = wire(tab, "good night")
+  try_and_solve(tab)
+  tab.visit(link)
+  expect is_untouched(tab)
+  tab.press("1")
+  expect shown_off(open_tab(link)) == "1"
+  tab.back()
+  expect tab.is_visible("“GOOD NIGHT”")
 }

@@ -33,6 +33,12 @@ Serve it at the top of a site, with index.html for every address that isn't a fi
 - It never changes your best or your locks, and never shows you an answer that you haven't found. One Undo puts back every switch that it moved.
 - **If it would have to move a locked switch, it moves nothing,** and names the switches to unlock. Its button stays pressable, so that it can say so. A locked switch never moves, and moving just the others could land on an answer that you haven't found. It goes by your best alone, so it tells nothing of a darker answer.
 
+## Trials
+
+- Try it yourself starts a trial. It plays like any game and outlasts a reload, but it belongs to its tab and lasts no longer than the draft can. Trying the same tower again carries on with it.
+- A trial neither reads nor changes the link's saved game, or any other that the browser keeps.
+- A trial's address is the link with `&trial=` and a number that only its own tab accepts. In another tab that address opens the link's ordinary saved game, and the link itself does so in any tab.
+
 ## Barred words
 
 - A floor *shows* a word if it's anywhere in the floor's reading, as one unbroken run. No season, nightly or workshop tower shows a barred word, under any setting.
@@ -81,7 +87,7 @@ A *setting* is one way for the switches to stand. A *move* is anything that you 
 
 **Saved games and links**
 
-- A move changes its tower's saved game just as these rules say, and touches no other tower's. The page writes to storage only to make a move or to keep the workshop's draft.
+- A move changes its tower's saved game just as these rules say, and touches no other tower's. The page writes to storage only to make a move, to start a trial or to keep the workshop's draft.
 - A tower's *plan* is its letters and wiring, written as text. No two towers have the same plan. No two share a saved game either, except that nights 8 and 11 each share theirs with their own first wiring.
 - The plan in a link from the workshop gives back the tower that it was made from, and is refused if it's been cut short at any character. A whole plan in the older form gives back its tower too.
 
@@ -105,6 +111,7 @@ A made tower's darkest answer spells its message, no other answer ties with it, 
 - That at 360 by 640, each season tower's floors, switches, padlocks and Undo show without scrolling. The tallest have about 13 pixels to spare, so larger text or a wider font can undo that. All six tools share Undo's row there, and where they don't fit, Back to best drops below the others.
 - That a repeated notice shows once, and is added anew to the live region that a screen reader follows. No real screen reader has been tried.
 - That the workshop's draft outlasts a reload, and that keeping it leaves the games alone.
+- That a trial plays like a new game, stays in its tab and leaves the browser's games alone.
 - What the page says, and tells a screen reader. Page tests play the whole season, and compare one tower with a plain model under each of its settings and through random moves, locks, steps and returns to the best in two tabs.
 - That dark windows look dark, lit ones look lit, and their letters can be read, in a high-contrast theme too. test/lights.py checks that in pictures of the first tower, so it needs `--scripts`, Python 3.10 and Chromium.
 - That the birds which get through end up past the tower, and that the rest stay by its roof. With reduced motion they stand still, clear of any words.
@@ -143,7 +150,7 @@ It's all in site/src. The files in the first two rows have no vars or views.
 |-|-|
 | The rules | words, barred, setting, tower, puzzle, flock, locks, history, game, saves |
 | Writing and making towers | plan, link, weave, maker, message, season, rewired, nightly, wiring |
-| The browser's storage and clipboard | progress, draft, copying |
+| The browser's storage and clipboard | progress, draft, trial, copying |
 | Screens | app, layout, city, tonight, workshop, play, help |
 | Their parts | stage, facade, switchboard, padlock, report, notice, birds, scenery |
 

@@ -6,11 +6,13 @@ import ./draft
 import ./layout { Layout, NotFound }
 import ./progress
 import ./tonight
+import ./trial
 import ./workshop
 
 with Copier = BrowserCopier {}
 
-// No screen can change what's saved, except by making a move or by keeping the workshop's draft.
-claim never uses Storage.set except [progress.make, draft.keep]
+// No screen can change what's saved, except by making a move, starting a trial or keeping the
+// draft.
+claim never uses Storage.set except [progress.make, trial.issue_ticket, draft.keep]
 
 view Elsewhere(_: CallError) at else in Layout { <NotFound/> }

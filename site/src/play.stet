@@ -66,8 +66,8 @@ fn tell_of_locks_in_the_way(game: Game) {
 }
 
 // The children say where to go next, and are shown once the tower has been solved.
-pub view Play(night: Night, eyebrow: Str, children: view()) {
-  live game = progress.game_of(night.puzzle)
+pub view Play(night: Night, eyebrow: Str, is_trial: Bool = false, children: view()) {
+  live game = progress.game_of(night.puzzle, is_trial: is_trial)
   live commands = commands_for(@game)
   var listener = shortcuts.Listener()
   var traced: Circuit? = none
@@ -75,7 +75,7 @@ pub view Play(night: Night, eyebrow: Str, children: view()) {
   // The locks are read after the move, which catches up with whatever another tab has done.
   fn make(move: Move) {
     before = copy @game
-    progress.make(move, night.puzzle)
+    progress.make(move, night.puzzle, is_trial)
     if move is :take_hint { tell_of_hint(before, @game) }
     if move is :back_to_best { tell_of_locks_in_the_way(@game) }
     if move is :throw(circuit) and is_locked(@game.locks, circuit) {

@@ -6,9 +6,18 @@ import ./saves { Move, Saves }
 
 live saved = storage.slot("games", Saves(), from_text: saves.read)
 
-pub fn game_of(puzzle: Puzzle) -> Game { saves.resume(@saved.value, puzzle) }
+// Like the draft, these end with their tab, so that a message isn't left solved on the device.
+live trials = storage.slot("trials", Saves(), from_text: saves.read, area: :tab)
+
+pub fn game_of(puzzle: Puzzle, is_trial: Bool = false) -> Game {
+  saves.resume(if is_trial { @trials.value } else { @saved.value }, puzzle)
+}
 
 // The move is made on the newest saved game, so that one tab can't undo another's best score.
-pub fn make(move: Move, puzzle: Puzzle) {
-  @saved.change(games => saves.make(edit games, move, puzzle))
+pub fn make(move: Move, puzzle: Puzzle, is_trial: Bool) {
+  if is_trial {
+    @trials.change(games => saves.make(edit games, move, puzzle))
+  } else {
+    @saved.change(games => saves.make(edit games, move, puzzle))
+  }
 }

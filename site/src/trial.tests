@@ -8,8 +8,8 @@ with test_tabs
 fn link_in(tab: BrowserTab) -> Text { "/" + tab.value("Link to send").split_n('/', 4)[3] }
 
 fn wire(tab: BrowserTab, text: Str) -> Text {
-  tab.type("Message, of two to seven words", text)
-  tab.click("Wire the tower")
+  tab.type(css("form input"), text)
+  tab.press_in(css("form input"), "enter")
   link_in(tab)
 }
 
@@ -120,4 +120,21 @@ test "the link opens its saved game even in the trial's own tab" {
   expect shown_off(open_tab(link)) == "1"
   tab.back()
   expect tab.is_visible("“GOOD NIGHT”")
+}
+
+test "a trial's address isn't a trial in a tab that has tried the same tower" {
+  (first, second) = (open_tab("/make"), open_tab("/make"))
+  for tab in [first, second] { try_and_solve(tab) }
+  second.visit(first.address())
+  expect is_untouched(second)
+}
+
+test "a trial can be played when nothing can be saved" {
+  tab = open_tab("/make")
+  tab.set_storage_full(true)
+  try_and_solve(tab)
+  expect tab.is_visible("“HAPPY BIRD DAY TO YOU”")
+  tab.set_storage_full(false)
+  tab.press("1")
+  expect kept_by_browser(tab).is_empty()
 }

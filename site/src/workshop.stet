@@ -17,6 +17,7 @@ import ./season { Night }
 import ./setting { Circuit, Setting, thrown }
 import ./stage { Stage }
 import ./tower { Tower }
+import ./trial
 
 const longest_clue = 100
 
@@ -105,6 +106,8 @@ view Share(puzzle: Puzzle) {
     @copied = if @is_refused { none } else { wanted }
   }
 
+  fn try_it() { router.push("{@address}&trial={trial.issue_ticket()}") }
+
   <div class="share">
     <label>
       "Clue, if you’d like to give one"
@@ -120,7 +123,8 @@ view Share(puzzle: Puzzle) {
       <button class="primary" on.click={copy_link()}>
         if @copied == @url { "Copied" } else { "Copy the link" }
       </button>
-      <a class="button" href={@address}>"Try it yourself"</a>
+      // A link could be opened in a new tab, where it would be an ordinary game.
+      <button on.click={try_it()}>"Try it yourself"</button>
     </div>
     if @is_refused {
       <p class="problem" role="alert">
@@ -135,6 +139,7 @@ view SharedTower() at "/tower" in Layout {
   live written = router.query("plan") else ""
   live given_clue = router.query("clue") else ""
   live found = puzzle_of(link.read(@written))
+  live is_trial = trial.accepts(router.query("trial"))
 
   if @found is some(puzzle) {
     night = Night {
@@ -143,7 +148,12 @@ view SharedTower() at "/tower" in Layout {
       afterword: "",
       puzzle,
     }
-    <Play key={@written} night={night} eyebrow="Wired by a friend">
+    <Play
+      key={(@written, @is_trial)}
+      night={night}
+      eyebrow="Wired by a friend"
+      is_trial={@is_trial}
+    >
       <a class="button primary" href="/make">"Make one of your own"</a>
     </Play>
   } else {

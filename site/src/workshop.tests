@@ -81,6 +81,28 @@ test "a made tower, its message and its clue outlast a reload" {
   expect tab.value("Link to send") == link and tab.texts(css(".reading")) == ["GOOD", "NIGHT"]
 }
 
+test "a clue stays with its words, and doesn't go out with the next message" {
+  tab = open_tab("/make")
+  tab.type(message_field, "will you marry me")
+  tab.click("Wire the tower")
+  tab.type(clue_field, "Our secret, Sam")
+  tab.click("Wire it differently")
+  tab.type(message_field, "see you at xyzzy")
+  tab.click("Wire the tower")
+  expect tab.has_text(role(:alert), "XYZZY")
+  tab.type(message_field, "Will you marry me?")
+  tab.click("Wire it differently")
+  expect tab.value(clue_field) == "Our secret, Sam"
+  expect tab.value("Link to send").ends_with("&clue={"Our secret, Sam".percent_encode()}")
+
+  tab.type(message_field, "see you at work")
+  tab.click("Wire the tower")
+  for _ in 0..2 {
+    expect tab.value(clue_field) == "" and tab.value("Link to send").ends_with("&clue=")
+    tab.reload()
+  }
+}
+
 type Edit = write_message | wire | write_clue
 type Interruption = reload | reload_elsewhere | work_in_another_tab
 

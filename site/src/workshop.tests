@@ -225,6 +225,46 @@ test "a message whose own words have barred ones in them is wired, and outlasts 
   expect tab.is_visible("Copy the link")
 }
 
+// What's typed, and a name for its words. A message with no name is refused.
+const typed_messages = [
+  ("Hit it", "hit"), ("HIT, it!", "hit"), ("it hit", "reversed"), ("hit it hard", "longer"),
+  ("hit Zork", ""), ("hit", ""),
+]
+
+test "through any edits, a link has just the clue that was given since its words were first wired" {
+  set_time_limit(120s)
+  var rng = random.new(each(0..4)), wired = "hit", clue = "Drums"
+  tab = workshop_with("Hit it", "X2H1I1T1-I1X2T1Q2", clue: clue)
+  for turn in 0..12 {
+    (text, name) = typed_messages[rng.below(typed_messages.size)]
+    tab.type(message_field, text)
+    if rng.chance(0.2) { tab.reload() }
+    if rng.chance(0.7) {
+      tab.press_in(message_field, "enter")
+      if not name.is_empty() and name != wired {
+        wired = name
+        clue = ""
+      }
+    }
+
+    expect tab.is_visible("Copy the link") == (name == wired)
+    if name != wired { continue }
+    expect tab.value(clue_field) == clue and tab.value("Link to send").ends_with("&clue={clue}")
+    if clue.is_empty() {
+      clue = "Clue{turn}"
+      tab.type(clue_field, clue)
+    }
+  }
+}
+
+test "the clue of a kept tower that can't be offered doesn't go out with other words" {
+  tab = workshop_with("Hit it", each(hit_it, "Q1X2-Z1J2"), clue: "Drums")
+  tab.type(message_field, each("good night", "Happy bird day to you"))
+  if tab.is_visible("Copy the link") { expect tab.value(clue_field) == "" }
+  tab.press_in(message_field, "enter")
+  expect tab.value("Link to send").ends_with("&clue=")
+}
+
 test "a link that's cut at the end of a floor is refused" {
   address = address_in(workshop_with("Let them pass", let_them_pass))
   friend = open_tab(address.cut_last('-').0, browser: "friend")

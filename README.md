@@ -110,7 +110,7 @@ A made tower's darkest answer spells its message, no other answer ties with it, 
 - That games outlast a reload, a second tab and a damaged game beside them, that two tabs share their locks, flags, steps and best, and that a game from before locks opens as it was and can go back to its best.
 - That at 360 by 640, each season tower's floors, switches, padlocks and Undo show without scrolling. The tallest have about 13 pixels to spare, so larger text or a wider font can undo that. All six tools share Undo's row there, and where they don't fit, Back to best drops below the others.
 - That a repeated notice shows once, and is added anew to the live region that a screen reader follows. No real screen reader has been tried.
-- That the workshop's draft outlasts a reload, and that keeping it leaves the games alone.
+- That the workshop's draft outlasts a reload, that keeping it leaves the games alone, and that a clue goes out only with the words that it was given for.
 - That a trial plays like a new game, stays in its tab and leaves the browser's games alone.
 - What the page says, and tells a screen reader. Page tests play the whole season, and compare one tower with a plain model under each of its settings and through random moves, locks, steps and returns to the best in two tabs.
 - That dark windows look dark, lit ones look lit, and their letters can be read, in a high-contrast theme too. test/lights.py checks that in pictures of the first tower, so it needs `--scripts`, Python 3.10 and Chromium.
@@ -135,6 +135,7 @@ The other colors, and the course of the birds' flight, were only checked by hand
 - A game with 50 steps takes about 1 KB, so a browser has room for some 4,000 of them. A tab that still runs the page from before locks knows nothing of them, and its next move drops every game's locks, flags and steps.
 - A browser that's killed loses its last few seconds of moves, and may lose up to a minute. If two tabs save within a few milliseconds, one move is lost, even on a different tower. Either can cost a new best.
 - The workshop's message, clue and tower last as long as their tab does, so that the device's next user doesn't see them. Each tab has its own, and a tower is lost if its tab is closed before the link is copied.
+- Wiring different words empties the clue. Wiring the same words again keeps it, whatever their capitals and punctuation, and so does a refusal.
 - A link from the workshop has its plan between an `a` and a `z`, as in `/tower?plan=aP1L2A1X4N1T3-Q4B1R2A1N1D3z&clue=`. Cut before the `z`, it's refused like any bad address. Cut after it, it opens the whole tower with what's left of the clue, which may end in a stray mark such as `%2`. Cut right back to the site's name, it's the front page, which leads to the season.
 - A link in the older form, with a bare plan, still opens. Nothing can tell that one of those was cut, so it may open as another tower.
 - Only a clue's first 100 characters are shown, counted as Unicode's code points. The workshop's field takes no more than that.

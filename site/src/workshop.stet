@@ -43,11 +43,14 @@ view Workshop() at "/make" in Layout {
   live preview = Game(@made, setting: @tried else @made.darkest)
 
   // The link is withheld while the tower hides something other than what's in the field.
-  live is_current = message.words_in(draft.current.text) == message_of(@made)
+  live is_current = @kept == @made and message.words_in(draft.current.text) == message_of(@made)
 
   fn write(text: Str) {
     @problem = ""
-    draft.keep(Draft { ..draft.current, text })
+
+    // With the tower damaged, only the text that's being replaced says what the clue was for.
+    clue = if @kept is none { "" } else { draft.current.clue }
+    draft.keep(Draft { ..draft.current, text, clue })
   }
 
   fn wire() {
@@ -57,7 +60,9 @@ view Workshop() at "/make" in Layout {
       return
     }
 
-    draft.keep(Draft { ..draft.current, plan: plan.write(puzzle.tower) })
+    has_new_words = @kept is some(last) and message_of(last) != message_of(puzzle)
+    clue = if has_new_words { "" } else { draft.current.clue }
+    draft.keep(Draft { ..draft.current, clue, plan: plan.write(puzzle.tower) })
     @tried = none
   }
 

@@ -260,7 +260,7 @@ test "through any edits, a link has just the clue that was given since its words
 test "the clue of a kept tower that can't be offered doesn't go out with other words" {
   tab = workshop_with("Hit it", each(hit_it, "Q1X2-Z1J2"), clue: "Drums")
   tab.type(message_field, each("good night", "Happy bird day to you"))
-  if tab.is_visible("Copy the link") { expect tab.value(clue_field) == "" }
+  expect not tab.is_visible("Copy the link")
   tab.press_in(message_field, "enter")
   expect tab.value("Link to send").ends_with("&clue=")
 }

@@ -30,6 +30,15 @@ test "words can be looked up by how they start" {
   expect tab.texts(css(".found"))[0].ends_with(" and 34 more")
 }
 
+test "the search finds eight-letter words in -ED and -ING" {
+  tab = open_tab("/")
+  tab.click("How to play")
+  for word in "SLEEPING WATCHING SWIMMING ARRIVING HAPPENED MIGRATED SUPPLIED ADMITTED".words() {
+    tab.type(css(field), word)
+    expect tab.texts(css(".found")) == [word]
+  }
+}
+
 test "away from a tower, closing the help returns the focus to its button" {
   tab = open_tab("/season")
   tab.click("How to play")

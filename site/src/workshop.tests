@@ -37,6 +37,14 @@ test "a day of the week can be hidden" {
   expect tab.texts(css(".reading")) == ["SEE", "YOU", "ON", "FRIDAY"]
 }
 
+test "a message with an eight-letter word in -ED or -ING can be hidden" {
+  text = each("Thinking of you", "You promised me", "We finished it")
+  tab = open_tab("/make")
+  tab.type(message_field, text)
+  tab.click("Wire the tower")
+  expect tab.texts(css(".reading")).join(" ") == text.upper_ascii()
+}
+
 test "there's no link while the tower and the field disagree" {
   tab = open_tab("/make")
   expect tab.is_visible("Copy the link")
@@ -406,6 +414,8 @@ test "each refused word is named once, with the first reason that fits it" {
     ("Don't give up", "Something other than the letters A to Z: DON'T."),
     ("Merry Christmas Sam Sam", "Over eight letters: CHRISTMAS. Not in the word list: SAM."),
     ("You shouldn't go", "Something other than the letters A to Z: SHOULDN'T."),
+    ("We thinked it", "Not in the word list: THINKED."),
+    ("Happy anniversary", "Over eight letters: ANNIVERSARY."),
   )
 
   tab.type(message_field, typed)

@@ -20,6 +20,40 @@ test "the list is in capitals and in order, with no word twice" {
   }
 }
 
+// The ways that a verb might be spelled with an ending, as in WATCHING, ARRIVING or SWIMMING.
+fn spellings(verb: Str, ending: Str) -> List<Text> {
+  (stem, last) = (verb[..verb.size - 1], verb[verb.size - 1..])
+  var found: List<Text> = ["{verb}{ending}", "{verb}{last}{ending}"]
+  if last == "E" { found.push("{stem}{ending}") }
+  if last == "Y" and ending == "ED" { found.push("{stem}IED") }
+  if last == "C" { found.push("{verb}K{ending}") }
+  found
+}
+
+fn has_form(verb: Str, ending: Str) -> Bool { spellings(verb, ending).any(form => is_listed(form)) }
+
+// Some of these are doubtful or aren't verbs at all, like SAINT, so a few may lack the form.
+test "at every length up to eight, most words that take -ED take -ING too" {
+  size = each(6, 7, 8)
+  verbs = all.filter(verb => spellings(verb, "ED").any(it => it.size == size - 1 and is_listed(it)))
+  expect verbs.size > 200 and 5 * verbs.count(verb => has_form(verb, "ING")) >= 4 * verbs.size
+}
+
+test "no ending is far rarer with eight letters than with seven" {
+  ending = each("ED", "ING", "S")
+  counts = [7, 8].map(size => all.count(word => word.size == size and word.ends_with(ending)))
+  expect 2 * counts[1] >= counts[0]
+}
+
+test "everyday verbs have their eight-letter forms, however the ending is spelled" {
+  (ending, verbs) = each(
+    ("ED", "ANSWER FOLLOW LISTEN TRAVEL BELIEVE RECEIVE IMAGINE OCCUR SCRUB OCCUPY PANIC"),
+    ("ING", "SPEAK TEACH LAUGH CARRY ENJOY CHANGE INVITE BECOME SHOP STOP PLAN QUIT AGREE"),
+  )
+
+  for verb in verbs.words() { expect has_form(verb, ending) }
+}
+
 // The list is final. Dropping a word could take away the answer to a link that's been sent, adding
 // one could beat a link's message, and either could rewire the nightly towers.
 test "the list is the one that links and saved games were made with" {

@@ -128,8 +128,8 @@ The other colors, and the course of the birds' flight, were only checked by hand
 - A word's padlock only locks. It's shut while all of its floor's switches are locked, however that came about.
 - A notice that's repeated takes the place of its earlier copy, so it shows once, and a screen reader is told each time. Up to three different notices can show together.
 - After L, a switch's key has to come within about a second and a half, or it throws the switch.
-- The list is final. It has 18,142 everyday words of up to eight letters, mostly in American spelling, and no names of people and places. It was written for this game, and regular endings were added with a spelling checker's help, so some real words are missing. You can search it from the help.
-- Links and dates don't say which list they use. A change to the list could beat a link's message or take away its answer, and a change to the list or the maker would rewire some nightly towers, which strands their saved games. So tests pin the list and the towers, and fail on any such change.
+- The list is final. It has 19,769 everyday words of up to eight letters, mostly in American spelling, and no names of people and places. It was written for this game, and regular endings were added with a spelling checker's help, leaving out forms that were doubtful or crude, so some real words are missing. You can search it from the help.
+- Links and dates don't say which list they use. A change to the list could beat a link's message or take away its answer, and a change to the list or the maker would rewire some nightly towers, which strands their saved games. So tests pin the list and the towers, and fail on any such change. A link that was made before the list had its eight-letter -ED and -ING forms may have gained an answer.
 - The way on to the next tower stays once a tower has been solved, even if you then spoil the answer. A tower's afterword shows only while the switches stand on its darkest answer.
 - A saved game that can't be read starts afresh, and the others are kept. Saved steps that couldn't have been taken are dropped, and the rest of their game is kept.
 - A game with 50 steps takes about 1 KB, so a browser has room for some 4,000 of them. A tab that still runs the page from before locks knows nothing of them, and its next move drops every game's locks, flags and steps.

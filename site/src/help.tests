@@ -18,7 +18,7 @@ test "the help opens and closes, and its keys don't throw switches" {
 test "words can be looked up by how they start" {
   tab = open_tab("/")
   tab.click("How to play")
-  expect tab.name_of(css(field)) == "Look in the list of 18,142 words"
+  expect tab.name_of(css(field)) == "Look in the list of 19,769 words"
   expect tab.has_text(css(".found"), "with no names of people and places.")
   tab.type(css(field), " Owl ")
   expect tab.texts(css(".found")) == ["OWL, OWLET, OWLETS, OWLS"]
@@ -27,7 +27,7 @@ test "words can be looked up by how they start" {
   tab.type(css(field), "owx")
   expect tab.texts(css(".found")) == ["No word in the list starts with OWX."]
   tab.type(css(field), "z")
-  expect tab.texts(css(".found"))[0].ends_with(" and 34 more")
+  expect tab.texts(css(".found"))[0].ends_with(" and 35 more")
 }
 
 test "the search finds eight-letter words in -ED and -ING" {

@@ -57,9 +57,28 @@ test "everyday verbs have their eight-letter forms, however the ending is spelle
 // The list is final. Dropping a word could take away the answer to a link that's been sent, adding
 // one could beat a link's message, and either could rewire the nightly towers.
 test "the list is the one that links and saved games were made with" {
-  expect all.size == 18_142
+  expect all.size == 19_769
   expect codec.hex(sha256.sha256(all.join(" ")))
+    == "436efa72097003d0b7d7db3225ecfca931a47db5d64335181d73f306299fa70a"
+}
+
+fn is_later_addition(word: Str) -> Bool {
+  first_had = "ANYTHING BUILDING CLEARING CLIMBING CLOTHING CROSSING DUCKLING EXCITING GREETING"
+    + " LEARNING NESTLING PAINTING STARLING YEARNING"
+
+  word.size == 8
+    and (word.ends_with("ED") or word.ends_with("ING"))
+    and not first_had.contains(word)
+}
+
+test "the list is the first one, with only eight-letter -ED and -ING forms of its words added" {
+  first = all.filter(word => not is_later_addition(word))
+  expect first.size == 18_142
+  expect codec.hex(sha256.sha256(first.join(" ")))
     == "0702daa7039d485ab52416099a0a4dbfa643eb40957e9201e4df7a1474bd706f"
+
+  forms = Set.of(first.flat_map(word => spellings(word, "ED") + spellings(word, "ING")))
+  for word in all { expect forms.has(word) or not is_later_addition(word) }
 }
 
 test "a lookup finds every word in the list, and no near miss that isn't there" {

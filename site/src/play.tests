@@ -1,4 +1,4 @@
-import test_tabs { css, open_tab }
+import test_tabs { BrowserTab, css, open_tab }
 import ./rewired
 
 with test_tabs
@@ -176,6 +176,23 @@ test "a screen reader hears the floors numbered from the street up" {
   tab = open_tab("/")
   expect tab.texts(css("[aria-label='Floor 1'] .reading")) == ["BYPAZSS"]
   expect tab.texts(css("[aria-label='Floor 3'] .reading")) == ["VIOXLET"]
+}
+
+// What's in the live regions that a screen reader follows, apart from the flock's report.
+fn announced(tab: BrowserTab) -> Text {
+  tab.texts(css("[aria-live], [role=status]:not(.report)")).join("")
+}
+
+test "a screen reader is told the word that a hint names, and isn't told again" {
+  tab = open_tab("/night/3")
+  tab.press("h")
+  expect announced(tab) == "Floor 5: try WE."
+  tab.press("h")
+  expect announced(tab) == "Floor 4: try FLY."
+  tab.press("1")
+  expect announced(tab) == "Floor 4: try FLY." and tab.count(css(".toast")) == 0
+  tab.reload()
+  expect announced(tab) == "" and tab.texts(css(".hint")) == ["try FLY"]
 }
 
 test "a screen reader hears which windows are dark, and which floors spell a word" {

@@ -1,5 +1,8 @@
+import random
 import test_tabs { BrowserTab, css, open_tab }
+import ./helpers { press_each, shown, small_plan }
 import ./rewired
+import ./season
 
 with test_tabs
 
@@ -193,6 +196,48 @@ test "a screen reader is told the word that a hint names, and isn't told again" 
   expect announced(tab) == "Floor 4: try FLY." and tab.count(css(".toast")) == 0
   tab.reload()
   expect announced(tab) == "" and tab.texts(css(".hint")) == ["try FLY"]
+}
+
+// Each word that's drawn as a hint, after the name that a screen reader has for its floor.
+fn hints_drawn(tab: BrowserTab) -> List<Text> {
+  var hints = List<Text>()
+  for row in 1..=tab.count(css(".floor")) {
+    floor = ".floor:nth-child({row})"
+    for hint in tab.texts(css("{floor} .hint")) { hints.push("{tab.name_of(css(floor))}: {hint}.") }
+  }
+
+  hints
+}
+
+test "whatever a hint draws is announced, and no other move announces a word" {
+  set_time_limit(120s)
+  address = each("/night/1", "/night/11", "/date/2027-01-09", "/tower?plan={small_plan}")
+  var rng = random.new(address.size)
+  tab = open_tab(address)
+  moves = ["1", "2", "3", "4", "l 2", "u", "r", "z", "y"]
+  for _ in 0..16 {
+    (drawn, told) = (hints_drawn(tab), words_announced(tab))
+    keys = if rng.chance(0.4) { "h" } else { moves[rng.below(moves.size)] }
+    press_each(tab, keys)
+    named = hints_drawn(tab).first_where(hint => keys == "h" and not drawn.has(hint))
+    expect words_announced(tab) == (named else told)
+  }
+}
+
+fn words_announced(tab: BrowserTab) -> Text { shown(tab, "[aria-live]:not(.toasts)") }
+
+test "a tab that slept through another's hints announces just the hint that it gave itself" {
+  tab = open_tab("/night/1")
+  (game, word, toast) = each(
+    (`{"hinted":[0]}`, "Floor 2: try THEM.", ""),
+    (`{"hinted":[0],"locks":2}`, "", "Switch 2 is locked the wrong way. ×"),
+    (`{"hinted":[0,1,2]}`, "", ""),
+  )
+
+  key = rewired.key_of(season.nights()[0].puzzle.tower)
+  tab.store(:local, "games", "\{\"{key}\":{game}}", is_heard: false)
+  tab.press("h")
+  expect words_announced(tab) == word and shown(tab, ".toast") == toast
 }
 
 test "a screen reader hears which windows are dark, and which floors spell a word" {

@@ -109,7 +109,7 @@ A made tower's darkest answer spells its message, no other answer ties with it, 
 - That the maker finds a wiring, which is tried on generated messages and on every night of 2027, how it splits a message into words, and the reasons that it gives for refusing them.
 - That games outlast a reload, a second tab and a damaged game beside them, that two tabs share their locks, flags, steps and best, and that a game from before locks opens as it was and can go back to its best.
 - That at 360 by 640, each season tower's floors, switches, padlocks and Undo show without scrolling. The tallest have about 13 pixels to spare, so larger text or a wider font can undo that. All six tools share Undo's row there, and where they don't fit, Back to best drops below the others.
-- That a repeated notice shows once, and is added anew to the live region that a screen reader follows. No real screen reader has been tried.
+- That a repeated notice shows once, and is added anew to the live region that a screen reader follows, and that a hint's word is put in one. No real screen reader has been tried.
 - That the workshop's draft outlasts a reload, that keeping it leaves the games alone, and that a clue goes out only with the words that it was given for.
 - That a trial plays like a new game, stays in its tab and leaves the browser's games alone.
 - What the page says, and tells a screen reader. Page tests play the whole season, and compare one tower with a plain model under each of its settings and through random moves, locks, steps and returns to the best in two tabs.
@@ -122,7 +122,7 @@ The other colors, and the course of the birds' flight, were only checked by hand
 
 - The score is the number of dark windows. A floor that's wholly dark isn't a word, but A and I are.
 - The birds that don't get through circle the roof, and none is hurt.
-- A hint names one floor's word in the darkest answer. Hints are free.
+- A hint names one floor's word in the darkest answer. Hints are free. A screen reader is told the word once, in the tab that asked, with its floor counted from the street up, as in "Floor 5: try WE."
 - Once the words have run out, Hint can still be pressed while there's a lock on any switch that has never been flagged, since a button that woke only for a wrong lock would give it away. If it finds nothing, it says so.
 - A flag takes the place of the padlock on its switch and its windows. It goes by the answer that the hints lead to, so it still shows on another answer that ties with that one.
 - A word's padlock only locks. It's shut while all of its floor's switches are locked, however that came about.

@@ -7,6 +7,9 @@ import ./setting { Circuit, Setting, is_on }
 import ./tower { Floor, Tower, Window }
 import ./wiring
 
+// A screen reader hears the floors numbered from the street up.
+pub fn floor_name(tower: Tower, row: Int) -> Text { "Floor {tower.floors.size - row}" }
+
 // `traced` is the circuit that the player is pointing at, here or on the switchboard.
 // `beside` is drawn at the end of each floor, and is given its row.
 pub view Facade(game: Game, edit traced: Circuit?, beside: view(Int), on.throw: Circuit) {
@@ -22,7 +25,7 @@ pub view Facade(game: Game, edit traced: Circuit?, beside: view(Int), on.throw: 
           class="floor"
           class.spelled={floor.spells_word(game.setting)}
           role="group"
-          aria-label="Floor {@tower.floors.size - i}"
+          aria-label={floor_name(@tower, i)}
         >
           for column, window in floor.windows key column {
             <Pane

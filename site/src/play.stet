@@ -1,7 +1,7 @@
 // The screen on which a tower is played.
 import icons { Icon }
 import widgets/shortcuts { Command }
-import ./facade { Facade }
+import ./facade { Facade, floor_name }
 import ./game { Game }
 import ./locks { is_locked, no_locks, unlocked_on }
 import ./notice
@@ -53,6 +53,12 @@ fn tell_of_hint(before: Game, after: Game) {
   }
 }
 
+// What a screen reader is told if a move named a word, which is only drawn beside its floor.
+fn word_named(before: Game, after: Game) -> Text? {
+  row = try after.hinted.get(before.hinted.size)
+  "{floor_name(after.puzzle.tower, row)}: try {try after.hint(row)}."
+}
+
 fn tell_of_locks_in_the_way(game: Game) {
   var numbers = game.locks_in_the_way().map(circuit => "{circuit + 1}")
   last = numbers.pop() else return
@@ -71,12 +77,13 @@ pub view Play(night: Night, eyebrow: Str, is_trial: Bool = false, children: view
   live commands = commands_for(@game)
   var listener = shortcuts.Listener()
   var traced: Circuit? = none
+  var announcement = ""
 
   // The locks are read after the move, which catches up with whatever another tab has done.
   fn make(move: Move) {
-    before = copy @game
-    progress.make(move, night.puzzle, is_trial)
+    before = progress.make(move, night.puzzle, is_trial)
     if move is :take_hint { tell_of_hint(before, @game) }
+    if word_named(before, @game) is some(sentence) { @announcement = sentence }
     if move is :back_to_best { tell_of_locks_in_the_way(@game) }
     if move is :throw(circuit) and is_locked(@game.locks, circuit) {
       notice.show("Switch {circuit + 1} is locked.", duration: 3s)
@@ -112,6 +119,7 @@ pub view Play(night: Night, eyebrow: Str, is_trial: Bool = false, children: view
     view controls() {
       <Switchboard game={@game} traced={edit @traced} on.move={make(value)}/>
       <Tools game={@game} on.move={make(value)}/>
+      <p class="sr-only" aria-live="polite" aria-atomic="true">{@announcement}</p>
       <Score game={@game}/>
       <Report game={@game} afterword={night.afterword}/>
       if @game.best is not none { children() }

@@ -195,7 +195,7 @@ test "a screen reader is told the word that a hint names, and isn't told again" 
   tab.press("1")
   expect announced(tab) == "Floor 4: try FLY." and tab.count(css(".toast")) == 0
   tab.reload()
-  expect announced(tab) == "" and tab.texts(css(".hint")) == ["try FLY"]
+  expect announced(tab) == "" and tab.texts(css(".hint")) == ["try WE", "try FLY"]
 }
 
 // Each word that's drawn as a hint, after the name that a screen reader has for its floor.

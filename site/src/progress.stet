@@ -14,10 +14,17 @@ pub fn game_of(puzzle: Puzzle, is_trial: Bool = false) -> Game {
 }
 
 // The move is made on the newest saved game, so that one tab can't undo another's best score.
-pub fn make(move: Move, puzzle: Puzzle, is_trial: Bool) {
+// Returns that game as it was before the move, which may be newer than what this tab had drawn.
+pub fn make(move: Move, puzzle: Puzzle, is_trial: Bool) -> Game {
   if is_trial {
-    @trials.change(games => saves.make(edit games, move, puzzle))
+    @trials.change(games => make_in(edit games, move, puzzle))
   } else {
-    @saved.change(games => saves.make(edit games, move, puzzle))
+    @saved.change(games => make_in(edit games, move, puzzle))
   }
+}
+
+fn make_in(edit games: Saves, move: Move, puzzle: Puzzle) -> Game {
+  before = saves.resume(games, puzzle)
+  saves.make(edit games, move, puzzle)
+  before
 }

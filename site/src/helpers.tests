@@ -33,3 +33,6 @@ pub fn shown(tab: BrowserTab, selector: Str) -> Text { tab.texts(css(selector)).
 pub fn shown_off(tab: BrowserTab) -> Text { shown(tab, "[aria-checked=false]") }
 
 pub fn shown_locked(tab: BrowserTab) -> Text { shown(tab, ".switch:not(.unlocked) .lever") }
+
+// The workshop's link, less the name of the site.
+pub fn address_in(tab: BrowserTab) -> Text { "/" + tab.value("Link to send").split_n('/', 4)[3] }

@@ -16,7 +16,7 @@ spec fn is_plan_of(parts: [[u8]], floors: [Floor]) -> Bool {
 // A link opens the very tower that it was made from.
 pub proof fn reads_back(tower: Tower) { claim read(write(tower)) == tower }
 
-// No two towers share a saved game.
+// No two towers have the same plan.
 pub proof fn plans_differ(one: Tower, other: Tower) {
   claim (write(one) == write(other)) == (one == other)
 

@@ -181,10 +181,8 @@ test "a screen reader hears the floors numbered from the street up" {
   expect tab.texts(css("[aria-label='Floor 3'] .reading")) == ["VIOXLET"]
 }
 
-// What's in the live regions that a screen reader follows, apart from the flock's report.
-fn announced(tab: BrowserTab) -> Text {
-  tab.texts(css("[aria-live], [role=status]:not(.report)")).join("")
-}
+// What a screen reader was last told, apart from the notices and the flock's report.
+fn announced(tab: BrowserTab) -> Text { shown(tab, "[aria-live]:not(.toasts)") }
 
 test "a screen reader is told the word that a hint names, and isn't told again" {
   tab = open_tab("/night/3")
@@ -216,15 +214,13 @@ test "whatever a hint draws is announced, and no other move announces a word" {
   tab = open_tab(address)
   moves = ["1", "2", "3", "4", "l 2", "u", "r", "z", "y"]
   for _ in 0..16 {
-    (drawn, told) = (hints_drawn(tab), words_announced(tab))
+    (drawn, told) = (hints_drawn(tab), announced(tab))
     keys = if rng.chance(0.4) { "h" } else { moves[rng.below(moves.size)] }
     press_each(tab, keys)
     named = hints_drawn(tab).first_where(hint => keys == "h" and not drawn.has(hint))
-    expect words_announced(tab) == (named else told)
+    expect announced(tab) == (named else told)
   }
 }
-
-fn words_announced(tab: BrowserTab) -> Text { shown(tab, "[aria-live]:not(.toasts)") }
 
 test "a tab that slept through another's hints announces just the hint that it gave itself" {
   tab = open_tab("/night/1")
@@ -237,7 +233,7 @@ test "a tab that slept through another's hints announces just the hint that it g
   key = rewired.key_of(season.nights()[0].puzzle.tower)
   tab.store(:local, "games", "\{\"{key}\":{game}}", is_heard: false)
   tab.press("h")
-  expect words_announced(tab) == word and shown(tab, ".toast") == toast
+  expect announced(tab) == word and shown(tab, ".toast") == toast
 }
 
 test "a screen reader hears which windows are dark, and which floors spell a word" {

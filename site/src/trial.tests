@@ -1,16 +1,13 @@
 import random
 import test_tabs { BrowserTab, css, open_tab }
-import ./helpers { press_each, shown, shown_off }
+import ./helpers { address_in, press_each, shown, shown_off }
 
 with test_tabs
-
-// The link, less the name of the site.
-fn link_in(tab: BrowserTab) -> Text { "/" + tab.value("Link to send").split_n('/', 4)[3] }
 
 fn wire(tab: BrowserTab, text: Str) -> Text {
   tab.type(css("form input"), text)
   tab.press_in(css("form input"), "enter")
-  link_in(tab)
+  address_in(tab)
 }
 
 // The workshop's preview shows which switches to throw.
@@ -99,7 +96,7 @@ test "a trial plays like a new game in another browser, and leaves all that this
 // Every tab starts with the sample as its draft, so having the tower doesn't make it a trial.
 test "in another tab, the address that a trial showed opens the link's saved game" {
   maker = open_tab("/make")
-  link = if each(true, false) { wire(maker, "good night") } else { link_in(maker) }
+  link = if each(true, false) { wire(maker, "good night") } else { address_in(maker) }
   try_and_solve(maker)
   address = maker.address()
   maker.close()

@@ -1,7 +1,7 @@
 import json
 import random
 import test_tabs { BrowserTab, css, open_blank_tab, open_tab, role }
-import ./helpers { small_plan }
+import ./helpers { address_in, small_plan }
 
 with test_tabs
 
@@ -210,9 +210,6 @@ fn workshop_with(text: Str, written: Str, clue: Str = "") -> BrowserTab {
   tab.reload()
   tab
 }
-
-// The link, less the name of the site.
-fn address_in(tab: BrowserTab) -> Text { "/" + tab.value("Link to send").split_n('/', 4)[3] }
 
 // With every light on, its top floor reads SHIT.
 const hit_it = "S2H1I1T1-I1X2T1Q2"

@@ -37,7 +37,8 @@ Serve it at the top of a site, with index.html for every address that isn't a fi
 
 - Try it yourself starts a trial. It plays like any game and outlasts a reload, but it belongs to its tab and lasts no longer than the draft can. Trying the same tower again carries on with it.
 - A trial neither reads nor changes the link's saved game, or any other that the browser keeps.
-- A trial's address is the link with `&trial=` and a number that only its own tab accepts. In another tab that address opens the link's ordinary saved game, and the link itself does so in any tab.
+- A trial's address is the link with `&trial=` and a number that only its own tab accepts. In another tab that address opens the link's ordinary saved game, and the link itself does so in any tab. So does a trial that's reloaded after the page has said that it couldn't be saved.
+- A tower that was tried before there were trials has an ordinary saved game, which nothing tells from a friend's. Wiring its message again gives a link that starts afresh.
 
 ## Barred words
 
@@ -131,10 +132,10 @@ The other colors, and the course of the birds' flight, were only checked by hand
 - The list is final. It has 19,769 everyday words of up to eight letters, mostly in American spelling, and no names of people and places. It was written for this game, and regular endings were added with a spelling checker's help, leaving out forms that were doubtful or crude, so some real words are missing. You can search it from the help.
 - Links and dates don't say which list they use. A change to the list could beat a link's message or take away its answer, and a change to the list or the maker would rewire some nightly towers, which strands their saved games. So tests pin the list and the towers, and fail on any such change. A link that was made before the list had its eight-letter -ED and -ING forms may have gained an answer.
 - The way on to the next tower stays once a tower has been solved, even if you then spoil the answer. A tower's afterword shows only while the switches stand on its darkest answer.
-- A saved game that can't be read starts afresh, and the others are kept. Saved steps that couldn't have been taken are dropped, and the rest of their game is kept.
-- A game with 50 steps takes about 1 KB, so a browser has room for some 4,000 of them. A tab that still runs the page from before locks knows nothing of them, and its next move drops every game's locks, flags and steps.
+- A saved game that can't be read starts afresh, and the others are kept, unless the text that holds them all has been cut short. Saved steps that couldn't have been taken are dropped, and the rest of their game is kept.
+- A game with 50 steps takes about 1 KB, so a browser has room for some 4,000 of them. A tab that still runs the page from before locks can't save over them. It says so, and its own moves aren't kept.
 - A browser that's killed loses its last few seconds of moves, and may lose up to a minute. If two tabs save within a few milliseconds, one move is lost, even on a different tower. Either can cost a new best.
-- The workshop's message, clue and tower last as long as their tab does, so that the device's next user doesn't see them. Each tab has its own, and a tower is lost if its tab is closed before the link is copied.
+- The workshop's message, clue and tower last as long as their tab does, so that the device's next user doesn't see them. A browser that restores a tab brings them back, with its trials. Each tab has its own, and a tower is lost if its tab is closed before the link is copied.
 - Wiring different words empties the clue. Wiring the same words again keeps it, whatever their capitals and punctuation, and so does a refusal.
 - A link from the workshop has its plan between an `a` and a `z`, as in `/tower?plan=aP1L2A1X4N1T3-Q4B1R2A1N1D3z&clue=`. Cut before the `z`, it's refused like any bad address. Cut after it, it opens the whole tower with what's left of the clue, which may end in a stray mark such as `%2`. Cut right back to the site's name, it's the front page, which leads to the season.
 - A link in the older form, with a bare plan, still opens. Nothing can tell that one of those was cut, so it may open as another tower.

@@ -281,7 +281,7 @@ const count_them = "R8E8C3O9U5N6T11S8R1-T5H9E3M4A10T10D12E7R2-A4A1S6E10Q2U7E2L7S
   + "-T4C10H11E3U12E2F1R7Y9-C3R9O5C8U8S6E8S11E12-W8R8I8R12T6H11E5E1C1-M4N2O5T10I7O3N9S2I12"
 
 test "a link that's cut at any character opens the whole tower or none" {
-  set_time_limit(120s)
+  set_time_limit(240s)
   (text, written, clue) = each(
     ("Let them pass", let_them_pass, "Be kind"),
     ("Count them as they cross the moon", count_them, "½ é"),

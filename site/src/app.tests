@@ -1,19 +1,11 @@
 import test_tabs { BrowserTab, css, open_tab }
-import ./helpers { press_each }
+import ./helpers { press_each, throw_to }
 import ./puzzle { answers }
 import ./season
-import ./setting { Setting, is_on }
 
 with test_tabs
 
 const window_sizes = [(340, 640), (390, 1100), (900, 560), (1280, 680)]
-
-// It starts with every light on. Keys are used because a click may scroll the page.
-fn throw_to(tab: BrowserTab, setting: Setting) {
-  for circuit, key in ["1", "2", "3", "4", "5", "6", "7", "8", "9", "0", "-", "="] {
-    if not is_on(setting, circuit) { tab.press(key) }
-  }
-}
 
 test "the largest tower and its words fit the window, and stay still as it's solved" {
   set_time_limit(120s)
@@ -24,7 +16,7 @@ test "the largest tower and its words fit the window, and stay still as it's sol
   for box in tab.bounding_boxes(css(".reading")) { expect box.x + box.width <= F64(width) }
 
   before = [tab.bounding_box(css(".floors")), tab.bounding_box(css(".switchboard"))]
-  throw_to(tab, season.nights()[11].puzzle.darkest)
+  throw_to(tab, season.nights()[11].puzzle.darkest, uses_keys: true)  // A click may scroll.
   expect tab.texts(css(".report h2")) == ["All 100 birds got through"]
   expect [tab.bounding_box(css(".floors")), tab.bounding_box(css(".switchboard"))] == before
 }
@@ -147,7 +139,7 @@ test "with reduced motion, no bird stands behind any words" {
     by_score = answers(tower).sorted_by(answer => tower.darkness(answer))
     for answer in [by_score[0], by_score[by_score.size - 1]] {
       tab.press("r")
-      throw_to(tab, answer)
+      throw_to(tab, answer, uses_keys: true)
       expect_words_clear(tab)
     }
   }

@@ -1,5 +1,5 @@
 import test_tabs { css, open_tab }
-import ./setting { is_on }
+import ./helpers { throw_to }
 
 with test_tabs
 
@@ -64,10 +64,7 @@ test "the whole season can be played to its end" {
   set_time_limit(120s)
   tab = open_tab("/")
   for i, night in season.nights() {
-    for circuit in 0..night.puzzle.tower.switch_count {
-      if not is_on(night.puzzle.darkest, circuit) { tab.click("Switch {circuit + 1}") }
-    }
-
+    throw_to(tab, night.puzzle.darkest)
     expect tab.is_visible("All 100 birds got through") and tab.is_visible(night.afterword)
     expect tab.texts(css(".eyebrow")).map(it => it.upper_ascii()) == ["NIGHT {i + 1} OF 12"]
     tab.click(if i < 11 { "Next tower" } else { "See your season" })

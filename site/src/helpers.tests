@@ -1,7 +1,7 @@
 import test_tabs { BrowserTab, css }
 import ./plan
 import ./puzzle { Puzzle }
-import ./setting { Setting, all_on, thrown }
+import ./setting { Setting, all_on, is_on, thrown }
 import ./tower { Tower }
 
 // Worked out by hand, this tower has four answers:
@@ -27,6 +27,14 @@ pub fn press_each(tab: BrowserTab, keys: Str) {
   for key in keys.words() { tab.press(key) }
 }
 
+// Throws each switch that's off in the setting, so the tower has to start with every light on.
+pub fn throw_to(tab: BrowserTab, setting: Setting, uses_keys: Bool = false) {
+  for circuit, key in ["1", "2", "3", "4", "5", "6", "7", "8", "9", "0", "-", "="] {
+    if is_on(setting, circuit) { continue }
+    if uses_keys { tab.press(key) } else { tab.click("Switch {circuit + 1}") }
+  }
+}
+
 // These read the page, and put spaces between what they find.
 pub fn shown(tab: BrowserTab, selector: Str) -> Text { tab.texts(css(selector)).join(" ") }
 
@@ -36,3 +44,14 @@ pub fn shown_locked(tab: BrowserTab) -> Text { shown(tab, ".switch:not(.unlocked
 
 // The workshop's link, less the name of the site.
 pub fn address_in(tab: BrowserTab) -> Text { "/" + tab.value("Link to send").split_n('/', 4)[3] }
+
+// The setting that the workshop's preview stands on, which is its darkest answer until it's
+// pressed.
+pub fn previewed(tab: BrowserTab) -> Setting {
+  var numbers = List<Int>()
+  for tag in tab.texts(css(".window:not(.lit) .tag")) {
+    numbers.push_unique(tag.to_int() else panic("a tag has no number"))
+  }
+
+  off(numbers)
+}

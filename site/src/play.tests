@@ -1,6 +1,6 @@
 import random
 import test_tabs { BrowserTab, css, open_tab }
-import ./helpers { press_each, shown, small_plan }
+import ./helpers { press_each, shown, shown_off, small_plan }
 import ./rewired
 import ./season
 
@@ -22,7 +22,7 @@ test "a window shows the number of its switch, and throws it when it's clicked" 
   expect tab.texts(css(".tag")).join("") == "4442131" + "4423131" + "4413213"
   tab.click("X, lit, on switch 2")
   expect tab.texts(css(".reading")) == ["VIOLET", "ANTHEM", "BYPASS"]
-  expect tab.texts(css("[aria-checked=false]")) == ["2"]
+  expect shown_off(tab) == "2"
 }
 
 test "only the floors that spell a word are ticked" {
@@ -139,7 +139,7 @@ test "there are more hints for someone who spoils other floors in following the 
 test "the top row of keys throws the switches, and H and R work the buttons" {
   tab = open_tab("/night/12")
   for key in ["1", "9", "0", "-", "=", "h"] { tab.press(key) }
-  expect tab.texts(css("[aria-checked=false]")) == ["1", "9", "10", "11", "12"]
+  expect shown_off(tab) == "1 9 10 11 12"
   expect tab.texts(css(".hint")) == ["try SEE"] and tab.texts(css(".breaker.traced")) == ["12"]
   tab.press("r")
   expect tab.count(css(".window.lit")) == 63
@@ -157,8 +157,7 @@ test "the keys work after following a link" {
   tab.press("2")
   tab.click("Next tower")
   tab.press("5")
-  expect tab.texts(css("h1")) == ["Athena House"]
-    and tab.texts(css("[aria-checked=false]")) == ["5"]
+  expect tab.texts(css("h1")) == ["Athena House"] and shown_off(tab) == "5"
 }
 
 test "a key that's held down throws its switch once" {
@@ -166,7 +165,7 @@ test "a key that's held down throws its switch once" {
   tab.key_down("2")
   tab.key_repeat("2")
   tab.key_up("2")
-  expect tab.texts(css("[aria-checked=false]")) == ["2"]
+  expect shown_off(tab) == "2"
 }
 
 test "a switch and its windows share a color" {

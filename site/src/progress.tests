@@ -1,4 +1,5 @@
 import test_tabs { css, open_tab }
+import ./helpers { shown_off }
 
 with test_tabs
 
@@ -8,7 +9,7 @@ test "the switches and the best score outlast a reload" {
   tab = open_tab("/")
   for number in [2, 1] { tab.click("Switch {number}") }
   tab.reload()
-  expect tab.texts(css("[aria-checked=false]")) == ["1", "2"]
+  expect shown_off(tab) == "1 2"
   expect tab.texts(css(".score dd")) == ["9", "3", "10"]
 }
 
@@ -86,7 +87,7 @@ test "a game that's already saved goes back to its best, with nothing to undo be
   expect tab.is_visible("All 100 birds got through") and tab.count(css(".passing .bird")) == 100
   expect tab.has_text(css(".report"), "Most songbirds migrate at night")
   tab.click("Undo")
-  expect tab.texts(css("[aria-checked=false]")) == ["2"] and tab.is_disabled("Undo")
+  expect shown_off(tab) == "2" and tab.is_disabled("Undo")
 }
 
 test "a tab that slept through another's best goes back to that one, and not its own" {
@@ -94,9 +95,9 @@ test "a tab that slept through another's best goes back to that one, and not its
   for number in [2, 1] { tab.click("Switch {number}") }
   tab.store(:local, "games", "\{\"{first_plan}\":\{\"setting\":4,\"best\":10}}", is_heard: false)
   tab.click("Back to best")
-  expect tab.texts(css("[aria-checked=false]")) == ["2", "4"]
+  expect shown_off(tab) == "2 4"
   tab.click("Undo")
-  expect tab.texts(css("[aria-checked=false]")) == ["3"]
+  expect shown_off(tab) == "3"
 }
 
 test "a tab that slept through another's lock doesn't go back past it, and says so" {
@@ -105,7 +106,7 @@ test "a tab that slept through another's lock doesn't go back past it, and says 
   game = `{"setting":3,"best":2,"locks":1}`
   tab.store(:local, "games", "\{\"{first_plan}\":{game}}", is_heard: false)
   tab.click("Back to best")
-  expect tab.texts(css("[aria-checked=false]")) == ["1", "2"]
+  expect shown_off(tab) == "1 2"
   expect tab.is_visible("Unlock switch 1 to go back to your best.")
 }
 
@@ -114,7 +115,7 @@ test "a game from before there were locks opens as it was, with nothing to undo"
   game = `{"setting":2,"best":10,"hinted":[0]}`
   tab.store(:local, "games", "\{\"{first_plan}\":{game}}")
   tab.reload()
-  expect tab.texts(css("[aria-checked=false]")) == ["2"] and tab.texts(css(".hint")) == ["try LET"]
+  expect shown_off(tab) == "2" and tab.texts(css(".hint")) == ["try LET"]
   expect tab.texts(css(".score dd")) == ["3", "10", "10"]
   expect tab.count(css(".switch.unlocked")) == 4
   expect tab.is_disabled("Undo") and tab.is_disabled("Redo")

@@ -1,5 +1,6 @@
 import test_tabs { BrowserTab, css, open_blank_tab, open_tab, wait }
-import ./setting { is_on }
+import ./helpers { shown_off, throw_to }
+import ./setting { Setting }
 
 with test_tabs
 
@@ -11,7 +12,7 @@ test "tonight's tower goes by the player's own date" {
   tab.click("Tonight")
   expect tab.address().ends_with("/date/{time.date(Clock.now() + 1h * hours)}")
   tab.press("3")
-  expect tab.texts(css("[aria-checked=false]")) == ["3"]
+  expect shown_off(tab) == "3"
 }
 
 test "the tower stays when midnight passes, until Tonight is chosen again" {
@@ -25,16 +26,14 @@ test "the tower stays when midnight passes, until Tonight is chosen again" {
   expect tab.texts(css(".reading")) != readings and tab.count(css(".window.lit")) == 48
 }
 
-fn solve(tab: BrowserTab, day: time.Date) {
-  darkest = nightly.night_of(day)?.puzzle.darkest else panic("it has no tower")
-  for circuit in 0..10 {
-    if not is_on(darkest, circuit) { tab.click("Switch {circuit + 1}") }
-  }
+fn darkest_on(date: Str) -> Setting {
+  day = time.Date.parse(date) else panic("that's no date")
+  nightly.night_of(day)?.puzzle.darkest else panic("it has no tower")
 }
 
 test "a date's tower goes back to its best, and the night before has none of its own" {
   tab = open_tab("/date/2027-03-01")
-  solve(tab, time.Date.of(2027, 3, 1) else panic("that's no date"))
+  throw_to(tab, darkest_on("2027-03-01"))
   for target in ["All lights on", "Back to best"] { tab.click(target) }
   expect tab.is_visible("All 100 birds got through")
   tab.click("Play the night before")
@@ -44,7 +43,7 @@ test "a date's tower goes back to its best, and the night before has none of its
 test "solving a date's tower leads to the night before" {
   tab = open_tab("/date/2027-03-01")
   expect tab.is_visible("The night of March 1, 2027")
-  solve(tab, time.Date.of(2027, 3, 1) else panic("that's no date"))
+  throw_to(tab, darkest_on("2027-03-01"))
   expect tab.is_visible("All 100 birds got through")
   tab.click("Play the night before")
   expect tab.is_visible("The night of February 28, 2027") and tab.count(css(".window.lit")) == 48
@@ -103,9 +102,9 @@ test "a night is headed with its own date, and only the year 0000 has none" {
 
 test "going back a night at a time ends at the first night, and not at a bad address" {
   tab = open_tab("/date/0001-01-02")
-  solve(tab, time.Date.of(1, 1, 2) else panic("that's no date"))
+  throw_to(tab, darkest_on("0001-01-02"))
   tab.click("Play the night before")
   expect tab.texts(css("h1")) == ["Juniper House"]
-  solve(tab, time.Date.of(1, 1, 1) else panic("that's no date"))
+  throw_to(tab, darkest_on("0001-01-01"))
   expect tab.is_visible("All 100 birds got through") and not tab.is_visible("Play the night before")
 }

@@ -1,6 +1,6 @@
 import random
 import test_tabs { BrowserTab, css, open_tab }
-import ./helpers { address_in, press_each, shown, shown_off }
+import ./helpers { address_in, press_each, previewed, shown, shown_off, throw_to }
 
 with test_tabs
 
@@ -10,11 +10,10 @@ fn wire(tab: BrowserTab, text: Str) -> Text {
   address_in(tab)
 }
 
-// The workshop's preview shows which switches to throw.
 fn try_and_solve(tab: BrowserTab) {
-  numbers = Set.of(tab.texts(css(".window:not(.lit) .tag")))
+  answer = previewed(tab)
   tab.click("Try it yourself")
-  for number in numbers { tab.click("Switch {number}") }
+  throw_to(tab, answer)
 }
 
 fn is_untouched(tab: BrowserTab) -> Bool {

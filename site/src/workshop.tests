@@ -1,7 +1,7 @@
 import json
 import random
 import test_tabs { BrowserTab, css, open_blank_tab, open_tab, role }
-import ./helpers { address_in, small_plan }
+import ./helpers { address_in, previewed, shown_off, small_plan, throw_to }
 
 with test_tabs
 
@@ -23,10 +23,7 @@ test "a friend who opens the copied link can find the message" {
   friend = open_tab("/tower" + (link.cut_text("/tower").1 else ""), browser: "friend")
   expect friend.count(css(".window:not(.lit)")) == 0
   expect friend.texts(css(".clue")) == ["Clue to the darkest answer: Q&A: who’s 100% <missed>? #1"]
-  for number in Set.of(maker.texts(css(".window:not(.lit) .tag"))) {
-    friend.click("Switch {number}")
-  }
-
+  throw_to(friend, previewed(maker))
   expect friend.is_visible("All 100 birds got through") and friend.is_visible("“COME HOME SOON”")
 }
 
@@ -331,7 +328,7 @@ test "a tower has the same saved game by either form of link" {
   tab.visit(first)
   for number in [4, 5, 6] { tab.click("Switch {number}") }
   tab.visit(second)
-  expect tab.texts(css("[aria-checked=false]")) == ["4", "5", "6"]
+  expect shown_off(tab) == "4 5 6"
   expect tab.texts(css(".score dd")) == ["10", "10", "10"]
 }
 

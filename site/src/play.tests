@@ -1,8 +1,7 @@
 import random
 import test_tabs { BrowserTab, css, open_tab }
-import ./helpers { press_each, shown, shown_off, small_plan }
+import ./helpers { night_1_plan, press_each, shown, shown_off, small_plan, store_game }
 import ./rewired
-import ./season
 
 with test_tabs
 
@@ -229,8 +228,7 @@ test "a tab that slept through another's hints announces just the hint that it g
     (`{"hinted":[0,1,2]}`, "", ""),
   )
 
-  key = rewired.key_of(season.nights()[0].puzzle.tower)
-  tab.store(:local, "games", "\{\"{key}\":{game}}", is_heard: false)
+  store_game(tab, night_1_plan, game, is_heard: false)
   tab.press("h")
   expect announced(tab) == word and shown(tab, ".toast") == toast
 }

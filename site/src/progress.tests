@@ -1,9 +1,7 @@
 import test_tabs { css, open_tab }
-import ./helpers { shown_off }
+import ./helpers { night_1_plan, shown_off, store_game, store_games }
 
 with test_tabs
-
-const first_plan = "V4I4O4X2L1E3T1-A4N4Q2T3H1E3M1-B4Y4P1A3Z2S1S3"
 
 test "the switches and the best score outlast a reload" {
   tab = open_tab("/")
@@ -24,8 +22,12 @@ test "two tabs play the same game, and neither loses the other's best" {
 
 test "a tab that slept through another's moves doesn't undo them" {
   tab = open_tab("/")
-  theirs = "\{\"{first_plan}\":\{\"setting\":0,\"best\":10},\"A1-I1\":\{\"hinted\":[1]}}"
-  tab.store(:local, "games", theirs, is_heard: false)
+  store_games(
+    tab,
+    [(night_1_plan, `{"setting":0,"best":10}`), ("A1-I1", `{"hinted":[1]}`)],
+    is_heard: false,
+  )
+
   tab.click("Switch 2")
   expect tab.texts(css(".score dd")) == ["3", "10", "10"]
   expect (tab.stored(:local, "games") else "").contains("A1-I1")
@@ -34,7 +36,7 @@ test "a tab that slept through another's moves doesn't undo them" {
 test "saved text that's damaged, or that claims a false best, starts a new game" {
   tab = open_tab("/")
   game = each(`{"setting":16,"best":15}`, `{"setting":-1}`, "7", "")
-  tab.store(:local, "games", "\{\"{first_plan}\":{game}}")
+  store_game(tab, night_1_plan, game)
   tab.reload()
   expect tab.texts(css(".score dd")) == ["0", "—", "10"]
   tab.click("Switch 2")
@@ -44,7 +46,7 @@ test "saved text that's damaged, or that claims a false best, starts a new game"
 test "one damaged game doesn't cost the player their others" {
   tab = open_tab("/")
   damaged = each(`{"setting":-1}`, `{"best":4096}`, "7", "null")
-  tab.store(:local, "games", "\{\"A1-I1\":{damaged},\"{first_plan}\":\{\"best\":10}}")
+  store_games(tab, [("A1-I1", damaged), (night_1_plan, `{"best":10}`)])
   tab.click("Switch 2")
   tab.reload()
   expect tab.texts(css(".score dd")) == ["3", "10", "10"]
@@ -52,7 +54,7 @@ test "one damaged game doesn't cost the player their others" {
 
 test "a saved game is found by its tower's plan" {
   tab = open_tab("/")
-  tab.store(:local, "games", "\{\"{first_plan}\":\{\"setting\":1,\"best\":2}}")
+  store_game(tab, night_1_plan, `{"setting":1,"best":2}`)
   expect tab.texts(css(".score dd")) == ["6", "3", "10"]
 }
 
@@ -65,7 +67,7 @@ test "the game can be played when nothing can be saved" {
 
 test "a tab that slept through another's lock obeys it, and says so" {
   tab = open_tab("/")
-  tab.store(:local, "games", "\{\"{first_plan}\":\{\"setting\":2,\"locks\":2}}", is_heard: false)
+  store_game(tab, night_1_plan, `{"setting":2,"locks":2}`, is_heard: false)
   target = each("Switch 2", "Lock switch 2")
   tab.click(target)
   expect tab.name_of(css("[aria-checked=false]")) == "Switch 2, locked"
@@ -79,7 +81,7 @@ test "a game that's already saved goes back to its best, with nothing to undo be
     `{"setting":2,"best":10,"hinted":[],"locks":0,"history":{"earlier":[],"later":[]},"flagged":[]}`,
   )
 
-  tab.store(:local, "games", "\{\"{first_plan}\":{game}}")
+  store_game(tab, night_1_plan, game)
   tab.reload()
   expect tab.is_disabled("Undo")
   tab.click("Back to best")
@@ -93,7 +95,7 @@ test "a game that's already saved goes back to its best, with nothing to undo be
 test "a tab that slept through another's best goes back to that one, and not its own" {
   tab = open_tab("/")
   for number in [2, 1] { tab.click("Switch {number}") }
-  tab.store(:local, "games", "\{\"{first_plan}\":\{\"setting\":4,\"best\":10}}", is_heard: false)
+  store_game(tab, night_1_plan, `{"setting":4,"best":10}`, is_heard: false)
   tab.click("Back to best")
   expect shown_off(tab) == "2 4"
   tab.click("Undo")
@@ -104,7 +106,7 @@ test "a tab that slept through another's lock doesn't go back past it, and says 
   tab = open_tab("/")
   for number in [2, 1] { tab.click("Switch {number}") }
   game = `{"setting":3,"best":2,"locks":1}`
-  tab.store(:local, "games", "\{\"{first_plan}\":{game}}", is_heard: false)
+  store_game(tab, night_1_plan, game, is_heard: false)
   tab.click("Back to best")
   expect shown_off(tab) == "1 2"
   expect tab.is_visible("Unlock switch 1 to go back to your best.")
@@ -113,7 +115,7 @@ test "a tab that slept through another's lock doesn't go back past it, and says 
 test "a game from before there were locks opens as it was, with nothing to undo" {
   tab = open_tab("/night/1")
   game = `{"setting":2,"best":10,"hinted":[0]}`
-  tab.store(:local, "games", "\{\"{first_plan}\":{game}}")
+  store_game(tab, night_1_plan, game)
   tab.reload()
   expect shown_off(tab) == "2" and tab.texts(css(".hint")) == ["try LET"]
   expect tab.texts(css(".score dd")) == ["3", "10", "10"]

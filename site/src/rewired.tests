@@ -1,5 +1,5 @@
 import test_tabs { css, open_blank_tab, open_tab }
-import ./helpers { press_each, shown, shown_locked, shown_off, tower_of }
+import ./helpers { press_each, shown, shown_locked, shown_off, store_game, tower_of }
 import ./puzzle { answers }
 
 test "a rewired tower has the answers that it had, with the same switches, words and score" {
@@ -50,7 +50,7 @@ test "games that were saved before the rewiring keep their birds, locks and step
 test "a best from a tab that still runs the first wiring counts, even after a move" with test_tabs {
   tab = open_tab("/night/8")
   press_each(tab, "6 7")
-  tab.store(:local, "games", "\{\"{mirror_building.first}\":\{\"best\":450}}")
+  store_game(tab, mirror_building.first, `{"best":450}`)
   expect shown(tab, ".score dd") == "0 25 25"
 }
 

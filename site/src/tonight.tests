@@ -1,5 +1,5 @@
 import test_tabs { BrowserTab, css, open_blank_tab, open_tab, wait }
-import ./helpers { shown_off, throw_to }
+import ./helpers { shown_off, store_game, throw_to }
 import ./setting { Setting }
 
 with test_tabs
@@ -51,32 +51,32 @@ test "solving a date's tower leads to the night before" {
 
 // The other tests of the nightly towers run as native code, and this one as the page's JavaScript.
 test "a game that was saved for a date is still there" {
-  (date, plan, best, score) = each(
+  (date, plan, game, score) = each(
     (
       "2027-01-08",
       "W2M9I7L10U5D8E9W9-R7O4B8I1N6T5R5S10-T3R4A1C5N3C6E7S3"
         + "-B9U9Y5N8K9E10A2R1-S6T10I4L2F9L7E9A5-P3R8H5G5O7O4F6S1",
-      276,
+      `{"best":276}`,
       "20",
     ),
     (
       "2027-01-09",
       "B3O7W1V6E1L10D8D5-C5T6T2E4A10L3T5S9-C2O6A7L3L4E9R9S9"
         + "-O8D1R1I1V10E4R7L5-G10I5R3A2Y7E9E6R9-R2D6I10V7N5E4R4S3",
-      305,
+      `{"best":305}`,
       "22",
     ),
     (
       "1969-12-31",
       "O4B10O7L5D8U2L3Y3-L5S2O9O1N10E6R6S7-S10T3I9S2N8G5R4Y3"
         + "-A3R9O7U10N8C4D5S2-Q10U9I1I4E8S6T7S6-D1T6U9E2N5E7R6S8",
-      46,
+      `{"best":46}`,
       "20",
     ),
   )
 
   tab = open_blank_tab()
-  tab.store(:local, "games", "\{\"{plan}\":\{\"best\":{best}}}")
+  store_game(tab, plan, game)
   tab.visit("/date/{date}")
   expect tab.texts(css(".score dd")) == ["0", score, score]
 }

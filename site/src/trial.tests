@@ -1,14 +1,8 @@
 import random
 import test_tabs { BrowserTab, css, open_tab }
-import ./helpers { address_in, press_each, previewed, shown, shown_off, throw_to }
+import ./helpers { address_in, press_each, previewed, shown, shown_off, throw_to, wire }
 
 with test_tabs
-
-fn wire(tab: BrowserTab, text: Str) -> Text {
-  tab.type(css("form input"), text)
-  tab.press_in(css("form input"), "enter")
-  address_in(tab)
-}
 
 fn try_and_solve(tab: BrowserTab) {
   answer = previewed(tab)
@@ -25,7 +19,8 @@ fn is_untouched(tab: BrowserTab) -> Bool {
 
 test "solving your own tower doesn't give its message away to whoever opens the link" {
   maker = open_tab("/make")
-  link = wire(maker, "will you marry me")
+  wire(maker, "will you marry me")
+  link = address_in(maker)
   try_and_solve(maker)
   maker.reload()
   expect maker.is_visible("“WILL YOU MARRY ME”")
@@ -55,7 +50,7 @@ fn take_detour(tab: BrowserTab, detour: Detour) {
     }
     :come_back_after_trying_another => {
       tab.click("Make a tower")
-      _ = wire(tab, "hello there")
+      wire(tab, "hello there")
       try_and_solve(tab)
       for _ in 0..2 { tab.back() }
     }
@@ -77,7 +72,8 @@ test "a trial plays like a new game in another browser, and leaves all that this
   (detour, has_saved_game) = (each(Detour.all), each(false, true))
   var rng = random.new(2 * Int(detour) + if has_saved_game { 1 } else { 0 })
   maker = open_tab("/make")
-  link = wire(maker, "good night")
+  wire(maker, "good night")
+  link = address_in(maker)
   if has_saved_game { press_each(open_tab(link), "2 h l 3") }
   before = kept_by_browser(maker)
 
@@ -95,7 +91,8 @@ test "a trial plays like a new game in another browser, and leaves all that this
 // Every tab starts with the sample as its draft, so having the tower doesn't make it a trial.
 test "in another tab, the address that a trial showed opens the link's saved game" {
   maker = open_tab("/make")
-  link = if each(true, false) { wire(maker, "good night") } else { address_in(maker) }
+  if each(true, false) { wire(maker, "good night") }
+  link = address_in(maker)
   try_and_solve(maker)
   address = maker.address()
   maker.close()
@@ -108,7 +105,8 @@ test "in another tab, the address that a trial showed opens the link's saved gam
 
 test "the link opens its saved game even in the trial's own tab" {
   tab = open_tab("/make")
-  link = wire(tab, "good night")
+  wire(tab, "good night")
+  link = address_in(tab)
   try_and_solve(tab)
   tab.visit(link)
   expect is_untouched(tab)

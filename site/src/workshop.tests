@@ -1,18 +1,17 @@
-import json
 import random
 import test_tabs { BrowserTab, css, open_blank_tab, open_tab, role }
-import ./helpers { address_in, previewed, shown_off, small_plan, throw_to }
+import ./helpers {
+  address_in, clue_field, message_field, previewed, shown_off, small_plan, throw_to, wire,
+  workshop_with,
+}
 
 with test_tabs
 
-const message_field = "Message, of two to seven words"
-const clue_field = "Clue, if you’d like to give one"
 const clue_label = "Clue to the darkest answer: "
 
 test "a friend who opens the copied link can find the message" {
   maker = open_tab("/make")
-  maker.type(message_field, "Come home soon!")
-  maker.click("Wire the tower")
+  wire(maker, "Come home soon!")
   expect maker.texts(css(".reading")) == ["COME", "HOME", "SOON"]
   maker.type(clue_field, "Q&A: who’s 100% <missed>? #1")
   maker.click("Copy the link")
@@ -29,16 +28,14 @@ test "a friend who opens the copied link can find the message" {
 
 test "a day of the week can be hidden" {
   tab = open_tab("/make")
-  tab.type(message_field, "See you on Friday")
-  tab.click("Wire the tower")
+  wire(tab, "See you on Friday")
   expect tab.texts(css(".reading")) == ["SEE", "YOU", "ON", "FRIDAY"]
 }
 
 test "a message with an eight-letter word in -ED or -ING can be hidden" {
   text = each("Thinking of you", "You promised me", "We finished it")
   tab = open_tab("/make")
-  tab.type(message_field, text)
-  tab.click("Wire the tower")
+  wire(tab, text)
   expect tab.texts(css(".reading")).join(" ") == text.upper_ascii()
 }
 
@@ -66,8 +63,7 @@ test "Copied is withdrawn when the link changes" {
 
 test "the message is still there after trying its tower" {
   tab = open_tab("/make")
-  tab.type(message_field, "good night")
-  tab.click("Wire the tower")
+  wire(tab, "good night")
   link = tab.value("Link to send")
   tab.click("Try it yourself")
   expect tab.is_visible("A tower for you") and tab.count(css(".clue")) == 0
@@ -77,8 +73,7 @@ test "the message is still there after trying its tower" {
 
 test "a made tower, its message and its clue outlast a reload" {
   tab = open_tab("/make")
-  tab.type(message_field, "good night")
-  tab.click("Wire the tower")
+  wire(tab, "good night")
   tab.type(clue_field, "Said at bedtime")
   link = tab.value("Link to send")
   tab.reload()
@@ -88,20 +83,17 @@ test "a made tower, its message and its clue outlast a reload" {
 
 test "a clue stays with its words, and doesn't go out with the next message" {
   tab = open_tab("/make")
-  tab.type(message_field, "will you marry me")
-  tab.click("Wire the tower")
+  wire(tab, "will you marry me")
   tab.type(clue_field, "Our secret, Sam")
   tab.click("Wire it differently")
-  tab.type(message_field, "see you at xyzzy")
-  tab.click("Wire the tower")
+  wire(tab, "see you at xyzzy")
   expect tab.has_text(role(:alert), "XYZZY")
   tab.type(message_field, "Will you marry me?")
   tab.click("Wire it differently")
   expect tab.value(clue_field) == "Our secret, Sam"
   expect tab.value("Link to send").ends_with("&clue={"Our secret, Sam".percent_encode()}")
 
-  tab.type(message_field, "see you at work")
-  tab.click("Wire the tower")
+  wire(tab, "see you at work")
   for _ in 0..2 {
     expect tab.value(clue_field) == "" and tab.value("Link to send").ends_with("&clue=")
     tab.reload()
@@ -132,8 +124,7 @@ fn interrupt(tab: BrowserTab, interruption: Interruption) {
     }
     :work_in_another_tab => {
       other = open_tab("/make")
-      other.type(message_field, "something else")
-      other.press_in(message_field, "enter")
+      wire(other, "something else")
       other.close()
     }
   }
@@ -159,10 +150,7 @@ test "no interruption changes what's been made, finished or not" {
 }
 
 test "a kept tower that's been damaged gives way to the sample, and the words are spared" {
-  tab = open_tab("/make")
-  damaged = each("", "Q1X2-Z1J2")
-  tab.store(:tab, "draft", "\{\"text\":\"good night\",\"clue\":\"Bed\",\"plan\":\"{damaged}\"}")
-  tab.reload()
+  tab = workshop_with("good night", each("", "Q1X2-Z1J2"), clue: "Bed")
   expect tab.texts(css(".reading"))[0] == "HAPPY" and not tab.is_visible("Copy the link")
   tab.click("Wire the tower")
   expect tab.texts(css(".reading")) == ["GOOD", "NIGHT"] and tab.value(clue_field) == "Bed"
@@ -171,8 +159,7 @@ test "a kept tower that's been damaged gives way to the sample, and the words ar
 test "a tower can be made when nothing can be saved" {
   tab = open_tab("/make")
   tab.set_storage_full(true)
-  tab.type(message_field, "good night")
-  tab.click("Wire the tower")
+  wire(tab, "good night")
   tab.type(clue_field, "Bed")
   expect tab.texts(css(".reading")) == ["GOOD", "NIGHT"]
   expect tab.value(message_field) == "good night" and tab.value("Link to send").ends_with("=Bed")
@@ -183,8 +170,7 @@ test "making a tower leaves the saved games alone, and nothing lasting on the de
   tab.click("Switch 2")
   games = tab.stored(:local, "games")
   tab.visit("/make")
-  tab.type(message_field, "good night")
-  tab.click("Wire the tower")
+  wire(tab, "good night")
   expect tab.stored_keys(:local) == ["games"] and tab.stored(:local, "games") == games
   tab.close()
   expect open_tab("/make").value(message_field) == "Happy bird day to you"
@@ -200,14 +186,6 @@ test "a newly wired tower is shown at its darkest, whatever was pressed on the l
 const no_tower = "There’s no tower at this address"
 const let_them_pass = "W4A5L3L5E2T1L6-A5N4T3T6H2E2M1-I6B5Y4P2A3S3S1"
 
-// A wiring is random, so a particular one has to be put in the draft.
-fn workshop_with(text: Str, written: Str, clue: Str = "") -> BrowserTab {
-  tab = open_tab("/make")
-  tab.store(:tab, "draft", json.encode(Draft { text, clue, plan: written }))
-  tab.reload()
-  tab
-}
-
 // With every light on, its top floor reads SHIT.
 const hit_it = "S2H1I1T1-I1X2T1Q2"
 
@@ -220,8 +198,7 @@ test "a kept tower that can show a barred word isn't offered, and its words can 
 
 test "a message whose own words have barred ones in them is wired, and outlasts a reload" {
   tab = open_tab("/make")
-  tab.type(message_field, "Count my raccoon shirts")
-  tab.click("Wire the tower")
+  wire(tab, "Count my raccoon shirts")
   tab.reload()
   expect tab.texts(css(".reading")) == ["COUNT", "MY", "RACCOON", "SHIRTS"]
   expect tab.is_visible("Copy the link")
@@ -397,8 +374,7 @@ test "a link that's damaged, or whose tower has no answer, says so" {
 test "a message that's too short or too long is refused in words" {
   tab = open_tab("/make")
   (typed, reason) = each(("owl", "at least two words"), ("a ".repeat(8), "at most 7 floors"))
-  tab.type(message_field, typed)
-  tab.click("Wire the tower")
+  wire(tab, typed)
   expect tab.has_text(role(:alert), reason)
 }
 
@@ -412,8 +388,7 @@ test "each refused word is named once, with the first reason that fits it" {
     ("Happy anniversary", "Over eight letters: ANNIVERSARY."),
   )
 
-  tab.type(message_field, typed)
-  tab.click("Wire the tower")
+  wire(tab, typed)
   expect tab.texts(role(:alert)) == [reasons]
 }
 
@@ -436,4 +411,12 @@ test "playing with the preview changes neither the link nor what's saved" {
   tab.click(css(".floor:nth-child(1) .window:nth-child(1)"))
   expect tab.texts(css(".reading"))[0] != "HAPPY"
   expect tab.value("Link to send") == link and tab.stored(:local, "games") is none
+}
+
+test "the button offers to wire the tower, or to wire it differently if it hides those words" {
+  tab = open_tab("/make")
+  tab.type(message_field, "good night")
+  expect tab.texts(css("form button")) == ["Wire the tower"]
+  tab.click("Wire the tower")
+  expect tab.texts(css("form button")) == ["Wire it differently"]
 }

@@ -1,5 +1,5 @@
 import test_tabs { css, open_tab }
-import ./helpers { throw_to }
+import ./helpers { no_tower, throw_to }
 
 with test_tabs
 
@@ -78,5 +78,5 @@ test "the whole season can be played to its end" {
 
 test "an address that has no tower says so" {
   tab = open_tab(each("/night/0", "/night/13", "/night/owl", "/nowhere"))
-  expect tab.is_visible("There’s no tower at this address")
+  expect tab.is_visible(no_tower)
 }

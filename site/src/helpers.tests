@@ -39,6 +39,8 @@ pub fn throw_to(tab: BrowserTab, setting: Setting, uses_keys: Bool = false) {
   }
 }
 
+pub const no_tower = "There’s no tower at this address"
+
 // These read the page, and put spaces between what they find.
 pub fn shown(tab: BrowserTab, selector: Str) -> Text { tab.texts(css(selector)).join(" ") }
 

@@ -1,5 +1,5 @@
 import test_tabs { BrowserTab, css, open_blank_tab, open_tab, wait }
-import ./helpers { shown_off, store_game, throw_to }
+import ./helpers { no_tower, shown_off, store_game, throw_to }
 import ./setting { Setting }
 
 with test_tabs
@@ -82,12 +82,12 @@ test "a game that was saved for a date is still there" {
 }
 
 test "a date that doesn't exist has no tower" {
-  expect open_tab("/date/2027-02-30").is_visible("There’s no tower at this address")
+  expect open_tab("/date/2027-02-30").is_visible(no_tower)
 }
 
 test "the year 0000 has no tower" {
   tab = open_tab(each("/date/0000-01-01", "/date/0000-12-31"))
-  expect tab.texts(css("h1")) == ["There’s no tower at this address"]
+  expect tab.texts(css("h1")) == [no_tower]
 }
 
 // The years are the ends of the range, and those that calendars are apt to get wrong.

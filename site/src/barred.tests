@@ -19,9 +19,9 @@ fn shown_by(tower: Tower) -> List<List<Text>> {
 
 fn shows_none(tower: Tower) -> Bool { shown_by(tower).all(found => found.is_empty()) }
 
-test "the owner's fourteen words are barred" {
-  named = "COCK COON CUNT FAG FUCK PISS PORN RAPE SHIT SLUT TITS TWAT WANK WHORE"
-  for word in named.words() { expect all.has(word) }
+test "the common obscenities are barred" {
+  obscenities = "COCK COON CUNT FAG FUCK PISS PORN RAPE SHIT SLUT TITS TWAT WANK WHORE"
+  for word in obscenities.words() { expect all.has(word) }
 }
 
 test "a floor shows a word only as an unbroken run, which may be inside a longer one" {
@@ -78,7 +78,7 @@ test "a message that's one letter from a barred word is wired, and never shows i
   for found in shown_by(made.tower) { expect not found.has(barred) }
 }
 
-test "the floors that were found spelling obscenities don't" with test_tabs {
+test "a rewired tower doesn't show the barred word that its first wiring did" with test_tabs {
   (address, keys, word) = each(
     ("/night/11", "1 8 9", "CUNT"),
     ("/night/8", "5 6 7", "COCK"),

@@ -16,7 +16,7 @@ test "a link keeps its form, and opens its tower with as much of the clue as is 
   expect friend.texts(css(".clue")) == [clue_label + clue]
 }
 
-test "a link that was sent before still opens its tower and its clue" {
+test "a link with a bare plan opens its tower and its clue" {
   tab = open_tab("/tower?plan=P1L2A1X4N1T3-Q4B1R2A1N1D3&clue=Fry%20%26%20forbid")
   expect tab.texts(css(".reading")) == ["PLAXNT", "QBRAND"]
   expect tab.texts(css(".clue")) == ["Clue to the darkest answer: Fry & forbid"]

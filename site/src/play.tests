@@ -1,7 +1,6 @@
 import random
 import test_tabs { BrowserTab, css, open_tab }
 import ./helpers { night_1_plan, press_each, shown, shown_off, small_plan, store_game }
-import ./rewired
 
 with test_tabs
 
@@ -35,9 +34,9 @@ test "only the floors that spell a word are ticked" {
 }
 
 test "a floor that reads OK is ticked" {
-  tab = open_tab("/tower?plan={rewired.mirror_building.first}")
-  for number in [2, 4, 5, 7, 9] { tab.click("Switch {number}") }
-  expect tab.texts(css(".reading"))[2] == "OK" and tab.texts(css(".spelled .reading")) == ["OK"]
+  tab = open_tab("/tower?plan=A1X2Z3-I1X2Z3-O1K1X2")
+  tab.click("Switch 2")
+  expect shown(tab, ".reading") == "AZ IZ OK" and tab.texts(css(".spelled .reading")) == ["OK"]
 }
 
 test "all the lights can be put back on" {

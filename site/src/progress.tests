@@ -74,7 +74,7 @@ test "a tab that slept through another's lock obeys it, and says so" {
   expect tab.is_visible("Switch 2 is locked.") == (target == "Switch 2")
 }
 
-test "a game that's already saved goes back to its best, with nothing to undo before that" {
+test "a saved game that has no steps goes back to its best, with nothing to undo before that" {
   tab = open_tab("/night/1")
   game = each(
     `{"setting":2,"best":10}`,

@@ -12,7 +12,7 @@ test "a rewired tower has the answers that it had, with the same switches, words
   }
 }
 
-test "night 11 has its darkest answer where it was" with test_tabs {
+test "night 11's darkest answer has the same switches off as in its first wiring" with test_tabs {
   tab = open_tab("/night/11")
   press_each(tab, "1 2 5 7 8 0")
   expect shown(tab, ".reading") == "COUNT THEM AS THEY CROSS THE MOON"

@@ -4,7 +4,7 @@ import sha256
 expect is_listed("A") and is_listed("WREN") and is_listed("SPARROWS") and is_listed("ZOOS")
 expect not is_listed("") and not is_listed("WRE") and not is_listed("WRENN")
 
-test "days, months, short words and two more birds are listed, within the list's rules" {
+test "days, months, short words and birds are listed, in American spelling of up to eight letters" {
   listed = "MONDAY TUESDAY THURSDAY FRIDAY SATURDAY SUNDAY JANUARY FEBRUARY APRIL JUNE JULY AUGUST"
     + " OCTOBER NOVEMBER DECEMBER AD AH EH EX ID OK PI UH UM YAY AUNTIE EMOJI SELFIE LIEN"
     + " JUNCO JUNCOS VIREO VIREOS"
@@ -62,22 +62,24 @@ test "the list is the one that links and saved games were made with" {
     == "436efa72097003d0b7d7db3225ecfca931a47db5d64335181d73f306299fa70a"
 }
 
+// Older links were made with a shorter list, which had few eight-letter words in -ED or -ING.
 fn is_later_addition(word: Str) -> Bool {
-  first_had = "ANYTHING BUILDING CLEARING CLIMBING CLOTHING CROSSING DUCKLING EXCITING GREETING"
-    + " LEARNING NESTLING PAINTING STARLING YEARNING"
+  older_list_had =
+    "ANYTHING BUILDING CLEARING CLIMBING CLOTHING CROSSING DUCKLING EXCITING GREETING"
+      + " LEARNING NESTLING PAINTING STARLING YEARNING"
 
   word.size == 8
     and (word.ends_with("ED") or word.ends_with("ING"))
-    and not first_had.contains(word)
+    and not older_list_had.contains(word)
 }
 
-test "the list is the first one, with only eight-letter -ED and -ING forms of its words added" {
-  first = all.filter(word => not is_later_addition(word))
-  expect first.size == 18_142
-  expect codec.hex(sha256.sha256(first.join(" ")))
+test "the list keeps every word of older links' list, and adds only their -ED and -ING forms" {
+  older = all.filter(word => not is_later_addition(word))
+  expect older.size == 18_142
+  expect codec.hex(sha256.sha256(older.join(" ")))
     == "0702daa7039d485ab52416099a0a4dbfa643eb40957e9201e4df7a1474bd706f"
 
-  forms = Set.of(first.flat_map(word => spellings(word, "ED") + spellings(word, "ING")))
+  forms = Set.of(older.flat_map(word => spellings(word, "ED") + spellings(word, "ING")))
   for word in all { expect forms.has(word) or not is_later_addition(word) }
 }
 

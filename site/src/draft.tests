@@ -1,6 +1,6 @@
 import random
 import test_tabs { BrowserTab, css, open_tab, role }
-import ./helpers { clue_field, message_field, wire, workshop_with }
+import ./helpers { clue_field, message_field, shown, wire, workshop_with }
 
 with test_tabs
 
@@ -55,6 +55,24 @@ test "a clue stays with its words, and doesn't go out with the next message" {
     expect tab.value(clue_field) == "" and tab.value("Link to send").ends_with("&clue=")
     tab.reload()
   }
+}
+
+test "a refusal keeps the last tower, whose link comes back with its words" {
+  tab = open_tab("/make")
+  wire(tab, "good night")
+  tab.type(clue_field, "Bed")
+  link = tab.value("Link to send")
+  tab.click(css(".floor:nth-child(1) .window.lit:not(.lit ~ *)"))
+  pressed = shown(tab, ".reading")
+  expect pressed != "GOOD NIGHT"
+  wire(tab, "good xyzzy")
+  expect tab.has_text(role(:alert), "XYZZY") and shown(tab, ".reading") == pressed
+
+  tab.reload()
+  expect shown(tab, ".reading") == "GOOD NIGHT" and tab.value(message_field) == "good xyzzy"
+  expect tab.count(role(:alert)) == 0 and not tab.is_visible("Copy the link")
+  tab.type(message_field, "GOOD NIGHT!")
+  expect tab.value("Link to send") == link and link.ends_with("&clue=Bed")
 }
 
 type Edit = write_message | wire | write_clue

@@ -1,5 +1,5 @@
 import random
-import test_tabs { BrowserTab, css, open_tab }
+import test_tabs { BrowserTab, css, open_blank_tab, open_tab, wait }
 import ./helpers { night_1_plan, press_each, shown, shown_off, small_plan, store_game }
 
 with test_tabs
@@ -230,6 +230,37 @@ test "a tab that slept through another's hints announces just the hint that it g
   store_game(tab, night_1_plan, game, is_heard: false)
   tab.press("h")
   expect announced(tab) == word and shown(tab, ".toast") == toast
+}
+
+test "hints and flags that were saved for floors and switches that aren't there say nothing" {
+  tab = open_blank_tab()
+  store_game(tab, night_1_plan, `{"setting":2,"best":10,"hinted":[-1,9],"flagged":[-1,99]}`)
+  tab.visit("/night/1")
+  expect shown(tab, ".reading") == "VIOLET ANTHEM BYPASS" and shown(tab, ".score dd") == "3 10 10"
+  expect tab.count(css(".hint, .flagged")) == 0
+  tab.press("h")
+  expect announced(tab) == "Floor 3: try LET."
+  press_each(tab, "l 4 h")
+  expect shown(tab, ".toast") == "Switch 4 is locked the wrong way. ×"
+}
+
+test "a hint that flags a lock gives a notice, and leaves the last word announced" {
+  tab = open_tab("/night/2")
+  press_each(tab, "h l 4 h")
+  expect shown(tab, ".toast") == "Switch 4 is locked the wrong way. ×"
+  expect shown(tab, ".hint") == "try OWLS" and announced(tab) == "Floor 4: try OWLS."
+  tab.press("h")
+  expect announced(tab) == "Floor 3: try OWN."
+}
+
+test "the notice that names the locks in the way of your best shows for five seconds" {
+  tab = open_tab("/night/3")
+  press_each(tab, "3 1 r 2 l 1 l 2 b")
+  expect shown_off(tab) == "2"
+  wait(4s)
+  expect shown(tab, ".toast") == "Unlock switches 1 and 2 to go back to your best. ×"
+  wait(2s)
+  expect tab.count(css(".toast")) == 0
 }
 
 test "a screen reader hears which windows are dark, and which floors spell a word" {

@@ -59,3 +59,12 @@ test "a link to a first wiring isn't checked, and opens as it was sent" with tes
   press_each(tab, "5 6 7")
   expect tab.texts(css(".reading"))[2] == "COCK"
 }
+
+test "a link to night 8's present plan shares that night's game" with test_tabs {
+  tab = open_tab("/tower?plan=a{mirror_building.now}z&clue=")
+  press_each(tab, "6 7")
+  tab.visit("/night/8")
+  expect shown_off(tab) == "6 7" and tab.is_visible("44 of 100 birds got through")
+  tab.visit("/season")
+  expect tab.is_visible("44 of 1,200 birds have got through")
+}

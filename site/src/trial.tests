@@ -1,6 +1,6 @@
 import random
 import test_tabs { BrowserTab, css, open_tab }
-import ./helpers { address_in, press_each, previewed, shown, shown_off, throw_to, wire }
+import ./helpers { address_in, clue_field, press_each, previewed, shown, shown_off, throw_to, wire }
 
 with test_tabs
 
@@ -130,5 +130,27 @@ test "a trial can be played when nothing can be saved" {
   expect tab.is_visible("“HAPPY BIRD DAY TO YOU”")
   tab.set_storage_full(false)
   tab.press("1")
+  expect kept_by_browser(tab).is_empty()
+}
+
+test "an empty ticket doesn't start a trial in a tab that has never tried a tower" {
+  link = "/tower?plan=aO1K1X2-A1D1Z2z&clue="
+  tab = open_tab("{link}&trial=")
+  tab.click("Switch 2")
+  expect tab.is_visible("We tried all 4 settings, and found 1 answer. None is darker than yours.")
+  expect shown(open_tab(link), ".reading") == "OK AD"
+}
+
+test "a trial hears the keys at once, and carries on with a clue that's given later" {
+  tab = open_tab("/make")
+  wire(tab, "good night")
+  tab.click("Try it yourself")
+  tab.press("1")
+  expect shown_off(tab) == "1"
+  tab.back()
+  tab.type(clue_field, "  Bed  ")
+  expect tab.value(clue_field) == "  Bed  " and address_in(tab).ends_with("&clue=Bed")
+  tab.click("Try it yourself")
+  expect shown(tab, ".clue") == "Clue to the darkest answer: Bed" and shown_off(tab) == "1"
   expect kept_by_browser(tab).is_empty()
 }

@@ -313,9 +313,7 @@ pub fn total_birds(games: [Game]) -> Int {
 // The word that the player has been told for this floor, if any.
 pub fn Game.hint(self, row: Int) -> Text? {
   claim (result is not none) == (@hinted.has(row) and 0 <= row < @puzzle.tower.floors.size)
-  claim if result is some(word) {
-    word == @puzzle.tower.readings(@puzzle.darkest)[row] and words.is_listed(word)
-  }
+  claim if result is some(word) { word == @puzzle.message()[row] and words.is_listed(word) }
 
   if not @hinted.has(row) { return none }
   (try @puzzle.tower.floors.get(row)).reading(@puzzle.darkest)

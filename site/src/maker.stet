@@ -11,7 +11,8 @@ import ./weave { Role, Row, Rows }
 const tries_with_covers = 300
 const most_tries = 400
 
-// Returns none if no wiring turned up. A floor is excused a barred word that its own word has.
+// Returns none if no wiring turned up. A floor may show a barred word only if its word in
+// `own_words` has that word's letters in order. A nightly tower passes none, so it may show none.
 pub fn wire(
   message: List<Text>,
   width: Int,
@@ -19,7 +20,7 @@ pub fn wire(
   seed: Int,
   own_words: [Text] = [],
 ) -> Puzzle? {
-  claim if result is some(made) { made.tower.readings(made.darkest) == message }
+  claim if result is some(made) { made.message() == message }
   claim if result is some(made) { has_one_darkest(made) and not made.tower.is_solved(all_on) }
   claim if result is some(made) { barred.is_clean(made.tower, own_words) }
 
@@ -29,7 +30,7 @@ pub fn wire(
     uses_covers = attempt < tries_with_covers
     guess = guess_tower(choices, width, switch_count, uses_covers, edit rng) else continue
     made = Puzzle.of(guess) else continue
-    if made.tower.readings(made.darkest) != message or not is_fair(made) { continue }
+    if made.message() != message or not is_fair(made) { continue }
     if barred.allows(made.tower, own_words) { return made }
   }
 

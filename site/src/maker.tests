@@ -7,7 +7,7 @@ fn made_from(seed: Int) -> Puzzle { wire(message, 8, 9, seed) else panic("no wir
 test "a tower has the size that was asked for, and hides its message below brighter answers" {
   made = made_from(each(0..8))
   expect made.tower.width() == 8 and made.tower.switch_count == 9
-  expect made.tower.readings(made.darkest) == message
+  expect made.message() == message
   expect made.answer_count >= 2 and not made.tower.is_solved(off([]))
 }
 

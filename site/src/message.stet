@@ -63,7 +63,7 @@ fn is_between_words(c: Char) -> Bool {
 
 // A longer message gets more switches, and a longer word gets wider floors.
 pub fn hide(text: Str, seed: Int) -> Puzzle {
-  claim if succeeds { result.tower.readings(result.darkest) == words_in(text) }
+  claim if succeeds { result.message() == words_in(text) }
   claim if succeeds {
     maker.has_one_darkest(result) and not result.tower.is_solved(all_on)
   }

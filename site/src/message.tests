@@ -87,14 +87,14 @@ test "the shortest, longest and most repetitive messages can all be hidden" {
   )
 
   made = hide(text, each(0..3))
-  expect made.tower.readings(made.darkest) == words_in(text)
+  expect made.message() == words_in(text)
 }
 
 test "any few listed words can be hidden" (picks: [u16; 7], count: u8, seed: u16) {
   set_time_limit(120s)
   message = picks[..2 + count % 6].map(pick => words.all[pick % words.all.size])
   made = hide(message.join(" "), seed)
-  expect made.tower.readings(made.darkest) == message
+  expect made.message() == message
 }
 
 expect hide("happy bird day", 0).tower.switch_count == 6

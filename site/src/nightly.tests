@@ -28,7 +28,7 @@ test "a date keeps the name and the message that it has always had" {
 
   night = on(date)
   expect night.name == name
-  expect night.puzzle.tower.readings(night.puzzle.darkest).join(" ") == message
+  expect night.puzzle.message().join(" ") == message
 }
 
 test "dates far in the past and the future have towers" {
@@ -49,7 +49,7 @@ test "every night of 2027 keeps its name, message and wiring, and has its clue a
   for days in 0..365 {
     date = "{first.plus_days(days) else first}"
     night = on(date)
-    message = night.puzzle.tower.readings(night.puzzle.darkest)
+    message = night.puzzle.message()
     expect night.puzzle.answer_count >= 2 and night.clue.ends_with(" {message[1].lower_ascii()}.")
     edit plans = if rewired_in_2027.contains(date[5..]) { second_plans } else { first_plans }
     plans += "{plan.write(night.puzzle.tower)} "

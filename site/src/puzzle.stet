@@ -72,6 +72,13 @@ pub fn Puzzle.darkest_score(self) -> Int {
   @tower.darkness(@darkest)
 }
 
+// The words of the darkest answer, from the roof down.
+pub fn Puzzle.message(self) -> List<Text> {
+  claim result == @tower.readings(@darkest)
+
+  @tower.readings(@darkest)
+}
+
 pub fn Puzzle.is_answer(self, setting: Setting) -> Bool {
   claim result == answers(@tower).has(setting)
 

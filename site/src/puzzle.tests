@@ -5,7 +5,7 @@ test "every answer is found, and the darkest is chosen" {
   puzzle = puzzle_of(small_plan)
   expect answers(puzzle.tower) == [off([4]), off([2, 4]), off([3, 4]), off([2, 3, 4])]
   expect puzzle.answer_count == 4 and puzzle.darkest_score() == 6
-  expect puzzle.tower.readings(puzzle.darkest) == ["PAN", "BAN"]
+  expect puzzle.message() == ["PAN", "BAN"]
 }
 
 test "the darkest answer needn't have the most switches off" {

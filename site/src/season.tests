@@ -4,7 +4,7 @@ import ./puzzle { answers }
 import ./setting { all_on }
 
 test "the darkest answers are the season's messages" {
-  expect nights().map(it => it.puzzle.tower.readings(it.puzzle.darkest).join(" ")) == [
+  expect nights().map(it => it.puzzle.message().join(" ")) == [
     "LET THEM PASS",
     "OWLS OWN THE NIGHT",
     "WE FLY BY THE STARS",

@@ -23,11 +23,9 @@ const longest_clue = 100
 
 fn puzzle_of(found: Tower?) -> Puzzle? { Puzzle.of(try found) }
 
-fn message_of(puzzle: Puzzle) -> List<Text> { puzzle.tower.readings(puzzle.darkest) }
-
 // What's in storage may have been edited, or wired by an older page that barred no words.
 fn to_show(kept: Puzzle?) -> Puzzle {
-  if kept is some(puzzle) and barred.allows(puzzle.tower, message_of(puzzle)) { return puzzle }
+  if kept is some(puzzle) and barred.allows(puzzle.tower, puzzle.message()) { return puzzle }
   Puzzle.of(draft.sample_tower) else panic("the sample has no answer")
 }
 
@@ -43,7 +41,7 @@ view Workshop() at "/make" in Layout {
   live preview = Game(@made, setting: @tried else @made.darkest)
 
   // The link is withheld while the tower hides something other than what's in the field.
-  live is_current = @kept == @made and message.words_in(draft.current.text) == message_of(@made)
+  live is_current = @kept == @made and message.words_in(draft.current.text) == @made.message()
 
   fn write(text: Str) {
     @problem = ""
@@ -60,7 +58,7 @@ view Workshop() at "/make" in Layout {
       return
     }
 
-    has_new_words = @kept is some(last) and message_of(last) != message_of(puzzle)
+    has_new_words = @kept is some(last) and last.message() != puzzle.message()
     clue = if has_new_words { "" } else { draft.current.clue }
     draft.keep(Draft { ..draft.current, clue, plan: plan.write(puzzle.tower) })
     @tried = none

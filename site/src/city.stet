@@ -6,7 +6,8 @@ import ./game { Game, total_birds }
 import ./layout { Layout, NotFound }
 import ./play { Play }
 import ./progress
-import ./season { Night }
+import ./night { Night }
+import ./season
 import ./setting { Setting, all_on, is_on }
 import ./tower { Tower }
 

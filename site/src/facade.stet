@@ -5,7 +5,7 @@ import ./game { Game }
 import ./padlock { Padlock, padlock_on }
 import ./setting { Circuit, Setting, is_on }
 import ./tower { Floor, Tower, Window }
-import ./wiring
+import ./cable
 
 // A screen reader hears the floors numbered from the street up.
 pub fn floor_name(tower: Tower, row: Int) -> Text { "Floor {tower.floors.size - row}" }
@@ -90,11 +90,11 @@ view Reading(floor: Floor, setting: Setting, hint: Text?) {
 }
 
 view Cable(tower: Tower, circuit: Circuit) {
-  live route = wiring.cable(tower, circuit)
+  live route = cable.route(tower, circuit)
 
   <svg
     class="cable circuit-{circuit + 1}"
-    viewBox="0 0 {tower.width() * wiring.cell} {tower.floors.size * wiring.cell}"
+    viewBox="0 0 {tower.width() * cable.cell} {tower.floors.size * cable.cell}"
     preserveAspectRatio="none"
     aria-hidden="true"
   >

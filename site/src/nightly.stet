@@ -3,7 +3,7 @@ import random
 import time
 import ./barred
 import ./maker
-import ./season { Night }
+import ./night { Night }
 
 const width = 8
 const switch_count = 10

@@ -9,7 +9,7 @@ import ./padlock { WordLock }
 import ./progress
 import ./report { Banner, Report, Score }
 import ./saves { Move }
-import ./season { Night }
+import ./night { Night }
 import ./setting { Circuit }
 import ./stage { Stage }
 import ./switchboard { Switchboard }

@@ -1,6 +1,4 @@
-// The season's towers that have been rewired, and the key that each tower's game is saved under.
-import ./plan { plans_differ }
-import ./tower { Tower }
+// The season's towers that have been rewired.
 
 // Both plans have to have the same answers, with the same scores, since they share a saved game.
 pub data Rewiring { first: Text, now: Text }
@@ -19,20 +17,4 @@ pub const observatory = Rewiring {
     + "-T4C10H11E3U5E2F1R7Y9-C3R9O12C8U8S6E8S11E5-W8R8I8R5T6H11E12E1C1-M4N2O12T10I7O3N9S2I5",
 }
 
-const all = [mirror_building, observatory]
-
-// A game stays under its tower's first plan, where a tab that runs an older page keeps it too.
-pub fn key_of(tower: Tower) -> Text {
-  written = plan.write(tower)
-  all.first_where(it => it.now == written)?.first else written
-}
-
-// Only the two wirings of one season tower share a saved game.
-pub proof fn keys_differ(one: Tower, other: Tower) {
-  require key_of(one) == key_of(other)
-  claim one == other
-    or all.has(Rewiring { first: plan.write(one), now: plan.write(other) })
-    or all.has(Rewiring { first: plan.write(other), now: plan.write(one) })
-
-  plans_differ(one, other)
-}
+pub const all = [mirror_building, observatory]

@@ -5,9 +5,11 @@ import ./history { History, Position }
 import ./locks {
   Locks, are_free, is_locked, no_locks, unlocked_on, with_floor, with_lock, without_lock,
 }
+import ./plan { plans_differ }
 import ./puzzle { Puzzle }
-import ./rewired { key_of }
+import ./rewired { Rewiring }
 import ./setting { Circuit, Setting, all_on, thrown }
+import ./tower { Tower }
 
 // Settings are saved in place of scores, so that each one is checked again when it's read.
 pub data SavedGame {
@@ -23,6 +25,23 @@ SavedGame is Json
 
 // A game is filed under its tower's key, so it can never be taken up on a different tower.
 pub type Saves = Map<Text, SavedGame>
+
+// A tower's key is its plan. A rewired tower's game stays under its first plan, where a tab that
+// runs an older page keeps it too.
+pub fn key_of(tower: Tower) -> Text {
+  written = plan.write(tower)
+  rewired.all.first_where(it => it.now == written)?.first else written
+}
+
+// Only the two wirings of one season tower share a saved game.
+pub proof fn keys_differ(one: Tower, other: Tower) {
+  require key_of(one) == key_of(other)
+  claim one == other
+    or rewired.all.has(Rewiring { first: plan.write(one), now: plan.write(other) })
+    or rewired.all.has(Rewiring { first: plan.write(other), now: plan.write(one) })
+
+  plans_differ(one, other)
+}
 
 pub type Move =
   | throw(Circuit)

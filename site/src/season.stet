@@ -1,11 +1,9 @@
 // The twelve towers of the season, from the easiest to the hardest. The first was wired by hand,
 // and the rest were picked from the maker's towers. The darkest answer of each one is a message.
+import ./night { Night }
 import ./plan
 import ./puzzle { Puzzle }
 import ./rewired
-
-// A puzzle, with the words that go round it. The afterword is shown with the darkest answer.
-pub data Night { name: Text, clue: Text, afterword: Text, puzzle: Puzzle }
 
 fn puzzle(text: Str) -> Puzzle {
   tower = plan.read(text) else panic("a plan breaks the rules")

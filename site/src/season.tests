@@ -1,6 +1,7 @@
 import codec
 import sha256
 import ./puzzle { answers }
+import ./saves
 import ./setting { all_on }
 
 test "the darkest answers are the season's messages" {
@@ -22,7 +23,7 @@ test "the darkest answers are the season's messages" {
 
 // Even a changed decoy strands a tower's saved games, unless it's listed in rewired.stet.
 test "the towers keep the keys that their games are saved under" {
-  keys = nights().map(it => rewired.key_of(it.puzzle.tower)).join(" ")
+  keys = nights().map(it => saves.key_of(it.puzzle.tower)).join(" ")
   expect codec.hex(sha256.sha256(keys))
     == "628a3c88e6448bbfacdb434afb8d598107a55df54b2d9c24c99d6637998c7fa5"
 }

@@ -13,7 +13,7 @@ import ./message
 import ./plan
 import ./play { Play }
 import ./puzzle { Puzzle }
-import ./season { Night }
+import ./night { Night }
 import ./setting { Circuit, Setting, thrown }
 import ./stage { Stage }
 import ./tower { Tower }

@@ -10,7 +10,7 @@ const street = 20 * cell
 
 // An SVG path that climbs from the street to the sill of each of the circuit's windows. It keeps to
 // the gaps between windows, so that it never hides a letter.
-pub fn cable(tower: Tower, circuit: Circuit) -> Text {
+pub fn route(tower: Tower, circuit: Circuit) -> Text {
   var path = ""
   for row, floor in reverse tower.floors {
     for column, window in floor.windows {

@@ -5,6 +5,7 @@ import ./copying { BrowserCopier, Copier }
 import ./draft
 import ./layout { Layout, NotFound }
 import ./progress
+import ./shared_tower
 import ./tonight
 import ./trial
 import ./workshop

@@ -4,6 +4,8 @@
 import ./plan
 import ./tower { Tower }
 
+pub const longest_clue = 100
+
 // A whole link opens the tower that it was made from, and a cut one opens none.
 pub proof fn opens_only_when_whole(tower: Tower, received: Str) {
   require write(tower).starts_with(received)
@@ -18,4 +20,8 @@ pub fn write(tower: Tower) -> Text { "a{plan.write(tower)}z" }
 pub fn read(text: Str) -> Tower? {
   rest = text.strip_prefix("a") else return plan.read(text)
   plan.read(try rest.strip_suffix("z"))
+}
+
+pub fn address_of(tower: Tower, clue: Str) -> Href {
+  "/tower?plan={write(tower)}&clue={clue.trim()}"
 }

@@ -1,4 +1,4 @@
-// The screen on which someone hides a message in a tower, and the one that their link opens.
+// The screen on which someone hides a message in a tower.
 import browser
 import icons { Icon }
 import router
@@ -7,19 +7,15 @@ import ./copying { Copier }
 import ./draft { Draft }
 import ./facade { Facade }
 import ./game { Game }
-import ./layout { Layout, NotFound }
-import ./link
+import ./layout { Layout }
+import ./link { longest_clue }
 import ./message
 import ./plan
-import ./play { Play }
 import ./puzzle { Puzzle }
-import ./night { Night }
 import ./setting { Circuit, Setting, thrown }
 import ./stage { Stage }
 import ./tower { Tower }
 import ./trial
-
-const longest_clue = 100
 
 fn puzzle_of(found: Tower?) -> Puzzle? { Puzzle.of(try found) }
 
@@ -96,7 +92,7 @@ view Workshop() at "/make" in Layout {
 }
 
 view Share(puzzle: Puzzle) {
-  live address: Href = "/tower?plan={link.write(puzzle.tower)}&clue={draft.current.clue.trim()}"
+  live address = link.address_of(puzzle.tower, draft.current.clue)
   live url = "{window.origin}{@address}"
   var copied: Text? = none
   var is_refused = false
@@ -135,31 +131,4 @@ view Share(puzzle: Puzzle) {
       </p>
     }
   </div>
-}
-
-// A link has only the tower. Its answers are worked out here, so a link can't lie about them.
-view SharedTower() at "/tower" in Layout {
-  live written = router.query("plan") else ""
-  live given_clue = router.query("clue") else ""
-  live found = puzzle_of(link.read(@written))
-  live is_trial = trial.accepts(router.query("trial"))
-
-  if @found is some(puzzle) {
-    night = Night {
-      name: "A tower for you",
-      clue: @given_clue.first_chars(longest_clue),
-      afterword: "",
-      puzzle,
-    }
-    <Play
-      key={(@written, @is_trial)}
-      night={night}
-      eyebrow="Wired by a friend"
-      is_trial={@is_trial}
-    >
-      <a class="button primary" href="/make">"Make one of your own"</a>
-    </Play>
-  } else {
-    <NotFound/>
-  }
 }

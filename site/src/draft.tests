@@ -131,6 +131,12 @@ test "a kept tower that's been damaged gives way to the sample, and the words ar
   expect tab.texts(css(".reading")) == ["GOOD", "NIGHT"] and tab.value(clue_field) == "Bed"
 }
 
+test "with its tower damaged, any typing empties the clue, even of the same words" {
+  tab = workshop_with("good night", "", clue: "Bed")
+  wire(tab, "Good night!")
+  expect tab.value(clue_field) == ""
+}
+
 test "a tower can be made when nothing can be saved" {
   tab = open_tab("/make")
   tab.set_storage_full(true)

@@ -2,9 +2,8 @@
 import browser
 import icons { Icon }
 import router
-import ./barred
 import ./copying { Copier }
-import ./draft { Draft }
+import ./draft
 import ./facade { Facade }
 import ./game { Game }
 import ./layout { Layout }
@@ -14,37 +13,19 @@ import ./plan
 import ./puzzle { Puzzle }
 import ./setting { Circuit, Setting, thrown }
 import ./stage { Stage }
-import ./tower { Tower }
 import ./trial
-
-fn puzzle_of(found: Tower?) -> Puzzle? { Puzzle.of(try found) }
-
-// What's in storage may have been edited, or wired by an older page that barred no words.
-fn to_show(kept: Puzzle?) -> Puzzle {
-  if kept is some(puzzle) and barred.allows(puzzle.tower, puzzle.message()) { return puzzle }
-  Puzzle.of(draft.sample_tower) else panic("the sample has no answer")
-}
 
 view Workshop() at "/make" in Layout {
   var traced: Circuit? = none
   var problem = ""
-  live written = draft.current.plan
-  live kept = puzzle_of(plan.read(@written))
-  live made = to_show(@kept)
 
   // The preview stands on the darkest answer until its windows are pressed.
   var tried: Setting? = none
-  live preview = Game(@made, setting: @tried else @made.darkest)
-
-  // The link is withheld while the tower hides something other than what's in the field.
-  live is_current = @kept == @made and message.words_in(draft.current.text) == @made.message()
+  live preview = Game(draft.on_show, setting: @tried else draft.on_show.darkest)
 
   fn write(text: Str) {
     @problem = ""
-
-    // With the tower damaged, only the text that's being replaced says what the clue was for.
-    clue = if @kept is none { "" } else { draft.current.clue }
-    draft.keep(Draft { ..draft.current, text, clue })
+    draft.keep(:text(text))
   }
 
   fn wire() {
@@ -54,9 +35,7 @@ view Workshop() at "/make" in Layout {
       return
     }
 
-    has_new_words = @kept is some(last) and last.message() != puzzle.message()
-    clue = if has_new_words { "" } else { draft.current.clue }
-    draft.keep(Draft { ..draft.current, clue, plan: plan.write(puzzle.tower) })
+    draft.keep(:tower(puzzle))
     @tried = none
   }
 
@@ -81,12 +60,14 @@ view Workshop() at "/make" in Layout {
           <input autocomplete="off" value={draft.current.text} on.input={write(value)}/>
         </label>
         if not @problem.is_empty() { <p class="problem" role="alert">{@problem}</p> }
-        <button class.primary={not @is_current}>
+        <button class.primary={not draft.offers_link}>
           <Icon name={icons.cable}/>
-          if @is_current { "Wire it differently" } else { "Wire the tower" }
+          if draft.offers_link { "Wire it differently" } else { "Wire the tower" }
         </button>
       </form>
-      if @is_current { <Share key={plan.write(@made.tower)} puzzle={@made}/> }
+      if draft.offers_link {
+        <Share key={plan.write(draft.on_show.tower)} puzzle={draft.on_show}/>
+      }
     }
   </Stage>
 }
@@ -114,7 +95,7 @@ view Share(puzzle: Puzzle) {
         autocomplete="off"
         maxlength={longest_clue}
         value={draft.current.clue}
-        on.input={draft.keep(Draft { ..draft.current, clue: value })}
+        on.input={draft.keep(:clue(value))}
       />
     </label>
     <label>"Link to send" <input readonly value={@url}/></label>

@@ -38,7 +38,7 @@ pub view Facade(game: Game, edit traced: Circuit?, beside: view(Int), on.throw: 
               on.pointerleave={if not event.touch { @traced = none }}
             />
           }
-          <Reading floor={floor} setting={game.setting} hint={game.hint(i)}/>
+          <Reading floor={floor} setting={game.setting} hint={game.named_word(i)}/>
           beside(i)
         </div>
       }

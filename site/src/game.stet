@@ -15,8 +15,8 @@ pub type Game {
   pub readonly locks: Locks,
   // The darkest answer that the player has found so far.
   pub readonly best: Setting?,
-  // The floors, counted from the roof, whose darkest words the player has been told.
-  pub readonly hinted: List<Int>,
+  // The floors, counted from the roof, whose darkest words a hint has named.
+  pub readonly named: List<Int>,
   // The circuits that a hint has caught locked the wrong way, however they stand now.
   pub readonly flagged: List<Int>,
   pub readonly history: History,
@@ -44,12 +44,12 @@ pub fn Game.new(
   puzzle: Puzzle,
   setting: Setting = all_on,
   best: Setting? = none,
-  hinted: List<Int> = [],
+  named: List<Int> = [],
   locks: Locks = no_locks,
   history: History = History {},
   flagged: List<Int> = [],
 ) -> Game {
-  claim result.puzzle == puzzle and result.hinted == hinted and result.flagged == flagged
+  claim result.puzzle == puzzle and result.named == named and result.flagged == flagged
   claim result.setting == if setting < puzzle.tower.setting_count() { setting } else { all_on }
   claim result.locks == if locks < puzzle.tower.setting_count() { locks } else { no_locks }
   claim result.history
@@ -72,7 +72,7 @@ pub fn Game.new(
   is_sound = history.fits(Position { setting: start, locks: locked })
     and could_be_played(puzzle, better, history)
   steps = if is_sound { history } else { History {} }
-  Game { puzzle, setting: start, locks: locked, best: better, hinted, flagged, history: steps }
+  Game { puzzle, setting: start, locks: locked, best: better, named, flagged, history: steps }
 }
 
 fn could_be_played(puzzle: Puzzle, best: Setting?, history: History) -> Bool {
@@ -92,7 +92,7 @@ pub proof fn resumes_as_it_was(game: Game) {
     game.puzzle,
     setting: game.setting,
     best: game.best,
-    hinted: game.hinted,
+    named: game.named,
     locks: game.locks,
     history: game.history,
     flagged: game.flagged,
@@ -119,7 +119,7 @@ pub fn Game.throw(edit self, circuit: Circuit) {
       old @setting
     }
 
-  claim @hinted == old @hinted and @locks == old @locks
+  claim @named == old @named and @locks == old @locks
 
   if is_locked(@locks, circuit) { return }
   if circuit < @puzzle.tower.switch_count { @move_to(thrown(@setting, circuit)) }
@@ -127,7 +127,7 @@ pub fn Game.throw(edit self, circuit: Circuit) {
 
 pub fn Game.switch_all_on(edit self) {
   claim @setting == unlocked_on(old @setting, @locks)
-  claim @hinted == old @hinted and @locks == old @locks
+  claim @named == old @named and @locks == old @locks
 
   @move_to(unlocked_on(@setting, @locks))
 }
@@ -311,17 +311,17 @@ pub fn total_birds(games: [Game]) -> Int {
 }
 
 // The word that the player has been told for this floor, if any.
-pub fn Game.hint(self, row: Int) -> Text? {
-  claim (result is not none) == (@hinted.has(row) and 0 <= row < @puzzle.tower.floors.size)
+pub fn Game.named_word(self, row: Int) -> Text? {
+  claim (result is not none) == (@named.has(row) and 0 <= row < @puzzle.tower.floors.size)
   claim if result is some(word) { word == @puzzle.message()[row] and words.is_listed(word) }
 
-  if not @hinted.has(row) { return none }
+  if not @named.has(row) { return none }
   (try @puzzle.tower.floors.get(row)).reading(@puzzle.darkest)
 }
 
-// A hint goes to the highest floor where it would be news. Someone who has tied with the darkest
-// answer gets none, even if their words are different.
-pub fn Game.next_hint(self) -> Int? {
+// The floor whose word is to be named next, which is the highest where it would be news. Someone
+// who has tied with the darkest answer gets none, even if their words are different.
+pub fn Game.next_word(self) -> Int? {
   claim (result is none)
     == (@birds() == flock.size or every row in 0..@puzzle.tower.floors.size { not @is_news(row) })
   claim if result is some(row) {
@@ -330,7 +330,7 @@ pub fn Game.next_hint(self) -> Int? {
 
   if @birds() == flock.size { return none }
   for row, floor in @puzzle.tower.floors {
-    if not @hinted.has(row) and floor.reading(@setting) != floor.reading(@puzzle.darkest) {
+    if not @named.has(row) and floor.reading(@setting) != floor.reading(@puzzle.darkest) {
       return row
     }
   }
@@ -341,15 +341,15 @@ pub fn Game.next_hint(self) -> Int? {
 // The player hasn't been told this floor's darkest word, and can't read it there either.
 spec fn Game.is_news(self, row: Int) -> Bool {
   @puzzle.tower.floors.get(row) is some(floor)
-    and not @hinted.has(row)
+    and not @named.has(row)
     and floor.reading(@setting) != floor.reading(@puzzle.darkest)
 }
 
-// Whoever has followed every hint, and still has none left to take, gets every bird through.
+// Whoever has spelled every word that was named, and has none to come, gets every bird through.
 pub proof fn hints_lead_to_the_darkest(game: Game) {
-  require game.next_hint() is none
+  require game.next_word() is none
   require every row, floor in game.puzzle.tower.floors {
-    if game.hint(row) is some(word) { floor.reading(game.setting) == word }
+    if game.named_word(row) is some(word) { floor.reading(game.setting) == word }
   }
 
   claim game.birds() == flock.size
@@ -403,16 +403,16 @@ pub fn Game.next_flag(self) -> Circuit? {
 pub fn Game.offers_hint(self) -> Bool {
   claim result
     == (@birds() != flock.size
-      and (@next_hint() is not none
+      and (@next_word() is not none
         or any circuit: Circuit { is_locked(@locks, circuit) and not @flagged.has(circuit) }))
-  claim if @next_flag() is not none or @next_hint() is not none { result }
+  claim if @next_flag() is not none or @next_word() is not none { result }
 
   if @birds() == flock.size { return false }
   for circuit in 0..max_switches {
     if is_locked(@locks, circuit) and not @flagged.has(circuit) { return true }
   }
 
-  @next_hint() is not none
+  @next_word() is not none
 }
 
 // Whoever has unlocked each flagged switch, and has no flag to come, can reach the darkest answer.
@@ -422,18 +422,26 @@ pub proof fn no_lock_is_left_in_the_way(game: Game, circuit: Circuit) {
   claim is_on(game.setting, circuit) == is_on(game.puzzle.darkest, circuit)
 }
 
+// A hint flags a switch or names a floor's word.
+pub type Hint = flag(Circuit) | word(row: Int)
+
 // A wrong lock is flagged in place of naming a word.
+pub fn Game.next_hint(self) -> Hint? {
+  if @next_flag() is some(circuit) { return :flag(circuit) }
+  :word(try @next_word())
+}
+
 pub fn Game.take_hint(edit self) {
   claim @setting == old @setting and @best == old @best
-  claim if (old self).next_flag() is none and (old self).next_hint() is some(row) {
-    @hinted == old @hinted + [row]
+  claim if (old self).next_flag() is none and (old self).next_word() is some(row) {
+    @named == old @named + [row]
   } else {
-    @hinted == old @hinted
+    @named == old @named
   }
 
-  if @next_flag() is some(circuit) {
-    @flagged.push(circuit)
-  } else if @next_hint() is some(row) {
-    @hinted.push(row)
+  hint = @next_hint() else return
+  match hint {
+    :flag(circuit) => @flagged.push(circuit)
+    :word(row) => @named.push(row)
   }
 }

@@ -58,23 +58,23 @@ test "a game is taken up with the darker of its saved best and its switches, and
 test "hints give the darkest words one floor at a time, and then run out" {
   var game = Game(puzzle_of(small_plan))
   game.take_hint()
-  expect game.hint(0) == "PAN" and game.hint(1) is none
+  expect game.named_word(0) == "PAN" and game.named_word(1) is none
   game.take_hint()
-  expect game.hint(1) == "BAN" and game.next_hint() is none
+  expect game.named_word(1) == "BAN" and game.next_word() is none
 }
 
 test "a saved hint for a floor that the tower doesn't have is ignored" {
-  game = Game(puzzle_of(small_plan), hinted: [-1, 2])
-  expect game.hint(each(-1, 0, 1, 2)) is none and game.next_hint() == 0
+  game = Game(puzzle_of(small_plan), named: [-1, 2])
+  expect game.named_word(each(-1, 0, 1, 2)) is none and game.next_word() == 0
 }
 
 test "a hint skips a floor that already has its darkest word" {
-  expect Game(puzzle_of("C1A1T1S2-D1O1X3X2-A1X3X3X3"), setting: off([2])).next_hint() == 1
+  expect Game(puzzle_of("C1A1T1S2-D1O1X3X2-A1X3X3X3"), setting: off([2])).next_word() == 1
 }
 
 test "an answer that ties with the darkest lets every bird through, and needs no hint" {
   game = Game(puzzle_of("O1W1L1S2K2Y2-F1L1Y1A2I2R2"), setting: off([each(1, 2)]))
-  expect game.birds() == 100 and game.next_hint() is none
+  expect game.birds() == 100 and game.next_word() is none
 }
 
 // The switches that are locked, numbered from 1 as on the page.
@@ -137,7 +137,7 @@ test "undo puts back the switches and the locks, and keeps the best and the hint
   game.undo()
   expect game.setting == off([4]) and locked(game) == []
   for _ in 0..2 { game.undo() }
-  expect game.setting == all_on and game.best == off([4]) and game.hint(0) == "PAN"
+  expect game.setting == all_on and game.best == off([4]) and game.named_word(0) == "PAN"
   for _ in 0..3 { game.redo() }
   expect game == end
 }
@@ -185,6 +185,17 @@ test "no lock is flagged while an answer that ties with the darkest lets every b
   expect locked(game) == [1, 2] and game.flagged == [] and not game.offers_hint()
 }
 
+test "the next hint is a flag while a lock is wrong, and then a word, until they run out" {
+  var game = Game(puzzle_of(small_plan), named: [0])
+  game.lock(3)
+  for expected in [Hint.flag(3), :word(1)] {
+    expect game.next_hint() == expected
+    game.take_hint()
+  }
+
+  expect game.next_hint() is none and game.flagged == [3] and game.named == [0, 1]
+}
+
 test "a saved flag for a switch that the tower doesn't have is ignored" {
   var game = Game(puzzle_of(small_plan), flagged: [-1, 4, 99])
   game.lock(3)
@@ -192,9 +203,9 @@ test "a saved flag for a switch that the tower doesn't have is ignored" {
 }
 
 test "going back to the best is one step, and changes nothing else" {
-  var game = Game(puzzle_of(small_plan), setting: off([1, 3]), best: off([2, 4]), hinted: [0])
+  var game = Game(puzzle_of(small_plan), setting: off([1, 3]), best: off([2, 4]), named: [0])
   game.back_to_best()
-  expect game.setting == off([2, 4]) and game.best == off([2, 4]) and game.hinted == [0]
+  expect game.setting == off([2, 4]) and game.best == off([2, 4]) and game.named == [0]
   game.undo()
   expect game.setting == off([1, 3]) and game.history.earlier.is_empty()
 }

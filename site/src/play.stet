@@ -42,7 +42,7 @@ fn commands_for(game: Game) -> List<Command<Move>> {
 
 // A flag is small, and a hint that finds nothing would look like a press that was missed.
 fn tell_of_hint(before: Game, after: Game) {
-  if after.hinted != before.hinted { return }
+  if after.named != before.named { return }
   if after.flagged == before.flagged {
     if after.offers_hint() {
       notice.show("There’s no lock left to flag, and no word to name.")
@@ -55,8 +55,8 @@ fn tell_of_hint(before: Game, after: Game) {
 
 // What a screen reader is told if a move named a word, which is only drawn beside its floor.
 fn word_named(before: Game, after: Game) -> Text? {
-  row = try after.hinted.get(before.hinted.size)
-  "{floor_name(after.puzzle.tower, row)}: try {try after.hint(row)}."
+  row = try after.named.get(before.named.size)
+  "{floor_name(after.puzzle.tower, row)}: try {try after.named_word(row)}."
 }
 
 fn tell_of_locks_in_the_way(game: Game) {

@@ -15,6 +15,7 @@ import ./tower { Tower }
 pub data SavedGame {
   setting: Setting = all_on,
   best: Setting? = none,
+  // The game's `named`, under the name that storage has for it.
   hinted: List<Int> = [],
   locks: Locks = no_locks,
   history: History = History {},
@@ -69,9 +70,7 @@ fn salvage(text: Str) -> Saves? {
 
 pub fn resume(saves: Saves, puzzle: Puzzle) -> Game {
   spec saved = saves.get(key_of(puzzle.tower)) else SavedGame {}
-  claim result.puzzle == puzzle
-    and result.hinted == saved.hinted
-    and result.flagged == saved.flagged
+  claim result.puzzle == puzzle and result.named == saved.hinted and result.flagged == saved.flagged
   claim result.setting
     == if saved.setting < puzzle.tower.setting_count() { saved.setting } else { all_on }
   claim result.locks
@@ -88,7 +87,7 @@ pub fn resume(saves: Saves, puzzle: Puzzle) -> Game {
     puzzle,
     setting: found.setting,
     best: found.best,
-    hinted: found.hinted,
+    named: found.hinted,
     locks: found.locks,
     history: found.history,
     flagged: found.flagged,
@@ -137,11 +136,11 @@ spec fn follows(after: Game, before: Game, move: Move) -> Bool {
       else => after.history.records(before.history, before.position(), after.position())
     }
     and if move is :take_hint and before.next_flag() is some(circuit) {
-      after.hinted == before.hinted and after.flagged == before.flagged + [circuit]
-    } else if move is :take_hint and before.next_hint() is some(row) {
-      after.hinted == before.hinted + [row] and after.flagged == before.flagged
+      after.named == before.named and after.flagged == before.flagged + [circuit]
+    } else if move is :take_hint and before.next_word() is some(row) {
+      after.named == before.named + [row] and after.flagged == before.flagged
     } else {
-      after.hinted == before.hinted and after.flagged == before.flagged
+      after.named == before.named and after.flagged == before.flagged
     }
 }
 
@@ -176,7 +175,7 @@ pub fn make(edit saves: Saves, move: Move, puzzle: Puzzle) {
   saves[key_of(puzzle.tower)] = SavedGame {
     setting: game.setting,
     best: game.best,
-    hinted: game.hinted,
+    hinted: game.named,
     locks: game.locks,
     history: game.history,
     flagged: game.flagged,

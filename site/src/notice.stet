@@ -7,7 +7,7 @@ const most_shown = 3
 var recent: List<Text> = []
 
 // A repeated notice replaces its earlier copy, since a screen reader speaks only of a new one.
-pub action show(text: Text, duration: Duration = 5s) {
+pub action show(text: Text, duration: Duration) {
   restart if running for text
 
   @recent.retain(other => other != text and show.running_for(other))

@@ -1,12 +1,13 @@
 // The screen on which a tower is played.
 import icons { Icon }
 import widgets/shortcuts { Command }
-import ./facade { Facade, floor_name }
+import ./facade { Facade }
 import ./game { Game }
 import ./locks { is_locked, no_locks, unlocked_on }
 import ./notice
 import ./padlock { WordLock }
 import ./progress
+import ./remark
 import ./report { Banner, Report, Score }
 import ./saves { Move }
 import ./night { Night }
@@ -40,37 +41,6 @@ fn commands_for(game: Game) -> List<Command<Move>> {
   commands
 }
 
-// A flag is small, and a hint that finds nothing would look like a press that was missed.
-fn tell_of_hint(before: Game, after: Game) {
-  if after.named != before.named { return }
-  if after.flagged == before.flagged {
-    if after.offers_hint() {
-      notice.show("There’s no lock left to flag, and no word to name.")
-    }
-  } else if Circuit.of(after.flagged.last() else return) is some(circuit)
-      and after.shows_flag(circuit) {
-    notice.show("Switch {circuit + 1} is locked the wrong way.")
-  }
-}
-
-// What a screen reader is told if a move named a word, which is only drawn beside its floor.
-fn word_named(before: Game, after: Game) -> Text? {
-  row = try after.named.get(before.named.size)
-  "{floor_name(after.puzzle.tower, row)}: try {try after.named_word(row)}."
-}
-
-fn tell_of_locks_in_the_way(game: Game) {
-  var numbers = game.locks_in_the_way().map(circuit => "{circuit + 1}")
-  last = numbers.pop() else return
-  switches = if numbers.is_empty() {
-    "switch {last}"
-  } else {
-    "switches {numbers.join(", ")} and {last}"
-  }
-
-  notice.show("Unlock {switches} to go back to your best.")
-}
-
 // The children say where to go next, and are shown once the tower has been solved.
 pub view Play(night: Night, eyebrow: Str, is_trial: Bool = false, children: view()) {
   live game = progress.game_of(night.puzzle, is_trial: is_trial)
@@ -79,14 +49,13 @@ pub view Play(night: Night, eyebrow: Str, is_trial: Bool = false, children: view
   var traced: Circuit? = none
   var announcement = ""
 
-  // The locks are read after the move, which catches up with whatever another tab has done.
+  // What's said goes by the game that the move was made on, which another tab may have changed.
   fn make(move: Move) {
     before = progress.make(move, night.puzzle, is_trial)
-    if move is :take_hint { tell_of_hint(before, @game) }
-    if word_named(before, @game) is some(sentence) { @announcement = sentence }
-    if move is :back_to_best { tell_of_locks_in_the_way(@game) }
-    if move is :throw(circuit) and is_locked(@game.locks, circuit) {
-      notice.show("Switch {circuit + 1} is locked.", duration: 3s)
+    match remark.about(move, before) {
+      some(:notice(text, duration)) => notice.show(text, duration)
+      some(:announcement(text)) => @announcement = text
+      none => {}
     }
   }
 

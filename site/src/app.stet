@@ -14,6 +14,6 @@ with Copier = BrowserCopier {}
 
 // No screen can change what's saved, except by making a move, starting a trial or keeping the
 // draft.
-claim never uses Storage.set except [progress.make, trial.issue_ticket, draft.keep]
+claim never uses Storage.set except [progress.make, trial.start, draft.keep]
 
 view Elsewhere(_: CallError) at else in Layout { <NotFound/> }

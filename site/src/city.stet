@@ -12,7 +12,7 @@ import ./setting { Setting, all_on, is_on }
 import ./tower { Tower }
 
 live nights = season.nights()
-live games = @nights.map(night => progress.game_of(night.puzzle))
+live games = @nights.map(night => progress.game_of(progress.games, night.puzzle))
 
 // The page opens on the first tower that's unsolved. It moves to that tower's own address, so that
 // a reload doesn't take the tower away from someone who's looking for a darker answer.
@@ -32,7 +32,7 @@ view NightScreen(number: Int) at "/night/{number}" in Layout {
 }
 
 view SeasonNight(index: Int) {
-  <Play night={@nights[index]} eyebrow="Night {index + 1} of {@nights.size}">
+  <Play night={@nights[index]} games={progress.games} eyebrow="Night {index + 1} of {@nights.size}">
     if index + 1 < @nights.size {
       <a class="button primary" href="/night/{index + 2}">
         "Next tower"<Icon name={icons.arrow_right}/>

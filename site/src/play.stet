@@ -1,5 +1,6 @@
 // The screen on which a tower is played.
 import icons { Icon }
+import storage
 import widgets/shortcuts { Command }
 import ./facade { Facade }
 import ./game { Game }
@@ -9,7 +10,7 @@ import ./padlock { WordLock }
 import ./progress
 import ./remark
 import ./report { Banner, Report, Score }
-import ./saves { Move }
+import ./saves { Move, Saves }
 import ./night { Night }
 import ./setting { Circuit }
 import ./stage { Stage }
@@ -41,9 +42,10 @@ fn commands_for(game: Game) -> List<Command<Move>> {
   commands
 }
 
-// The children say where to go next, and are shown once the tower has been solved.
-pub view Play(night: Night, eyebrow: Str, is_trial: Bool = false, children: view()) {
-  live game = progress.game_of(night.puzzle, is_trial: is_trial)
+// The tower's game is read from `games`, and saved there. The children say where to go next, and
+// are shown once the tower has been solved.
+pub view Play(night: Night, eyebrow: Str, games: storage.slot<Saves>, children: view()) {
+  live game = progress.game_of(games, night.puzzle)
   live commands = commands_for(@game)
   var listener = shortcuts.Listener()
   var traced: Circuit? = none
@@ -51,7 +53,7 @@ pub view Play(night: Night, eyebrow: Str, is_trial: Bool = false, children: view
 
   // What's said goes by the game that the move was made on, which another tab may have changed.
   fn make(move: Move) {
-    before = progress.make(move, night.puzzle, is_trial)
+    before = progress.make(games, move, night.puzzle)
     match remark.about(move, before) {
       some(:notice(text, duration)) => notice.show(text, duration)
       some(:announcement(text)) => @announcement = text

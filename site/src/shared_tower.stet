@@ -1,10 +1,13 @@
 // The screen that a link from the workshop opens.
 import router
+import storage
 import ./layout { Layout, NotFound }
 import ./link { longest_clue }
 import ./night { Night }
 import ./play { Play }
+import ./progress
 import ./puzzle { Puzzle }
+import ./saves { Saves }
 import ./trial
 
 fn puzzle_in(written: Str) -> Puzzle? { Puzzle.of(try link.read(written)) }
@@ -14,7 +17,6 @@ view SharedTower() at "/tower" in Layout {
   live written = router.query("plan") else ""
   live given_clue = router.query("clue") else ""
   live found = puzzle_in(@written)
-  live is_trial = trial.accepts(router.query("trial"))
 
   if @found is some(puzzle) {
     night = Night {
@@ -23,15 +25,18 @@ view SharedTower() at "/tower" in Layout {
       afterword: "",
       puzzle,
     }
-    <Play
-      key={(@written, @is_trial)}
-      night={night}
-      eyebrow="Wired by a friend"
-      is_trial={@is_trial}
-    >
-      <a class="button primary" href="/make">"Make one of your own"</a>
-    </Play>
+    if trial.is_at_address {
+      <SharedGame key={@written} night={night} games={trial.games}/>
+    } else {
+      <SharedGame key={@written} night={night} games={progress.games}/>
+    }
   } else {
     <NotFound/>
   }
+}
+
+view SharedGame(night: Night, games: storage.slot<Saves>) {
+  <Play night={night} games={games} eyebrow="Wired by a friend">
+    <a class="button primary" href="/make">"Make one of your own"</a>
+  </Play>
 }

@@ -5,6 +5,7 @@ import time
 import ./layout { Layout, NotFound }
 import ./nightly
 import ./play { Play }
+import ./progress
 
 // The tower gets its date's address, so that it stays put at midnight and can be sent to a friend.
 view Tonight() at "/tonight" in Layout {
@@ -20,7 +21,11 @@ view DatedNight(day: time.Date) at "/date/{day}" in Layout {
   live found = nightly.night_of(day)
 
   if @found is some(night) {
-    <Play night={night} eyebrow="The night of {locale.date(day, style: :long)}">
+    <Play
+      night={night}
+      games={progress.games}
+      eyebrow="The night of {locale.date(day, style: :long)}"
+    >
       if day.plus_days(-1) is some(eve) and nightly.has_night(eve) {
         <a class="button primary" href="/date/{eve}">"Play the night before"</a>
       }

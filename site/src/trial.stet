@@ -1,12 +1,17 @@
 // A trial is a game on your own tower, by Try it yourself. Its address is the tower's link and a
 // ticket, which only its own tab accepts. In any other tab, that address is just the link.
+import router
 import storage
+import ./saves { Saves }
+
+// Like the draft, these end with their tab, so that a message isn't left solved on the device.
+pub live games = storage.slot("trials", Saves(), from_text: saves.read, area: :tab)
 
 live ticket = storage.slot("ticket", "", area: :tab)
 
-pub fn issue_ticket() -> Text {
+pub fn start(link: Href) {
   if @ticket.value.is_empty() { @ticket.set("{Random.below(1 << 30)}") }
-  @ticket.value
+  router.push("{link}&trial={@ticket.value}")
 }
 
-pub fn accepts(given: Text?) -> Bool { not @ticket.value.is_empty() and given == @ticket.value }
+pub live is_at_address = not @ticket.value.is_empty() and router.query("trial") == @ticket.value

@@ -1,7 +1,6 @@
 // The screen on which someone hides a message in a tower.
 import browser
 import icons { Icon }
-import router
 import ./copying { Copier }
 import ./draft
 import ./facade { Facade }
@@ -86,8 +85,6 @@ view Share(puzzle: Puzzle) {
     @copied = if @is_refused { none } else { wanted }
   }
 
-  fn try_it() { router.push("{@address}&trial={trial.issue_ticket()}") }
-
   <div class="share">
     <label>
       "Clue, if you’d like to give one"
@@ -104,7 +101,7 @@ view Share(puzzle: Puzzle) {
         if @copied == @url { "Copied" } else { "Copy the link" }
       </button>
       // A link could be opened in a new tab, where it would be an ordinary game.
-      <button on.click={try_it()}>"Try it yourself"</button>
+      <button on.click={trial.start(@address)}>"Try it yourself"</button>
     </div>
     if @is_refused {
       <p class="problem" role="alert">

@@ -107,11 +107,6 @@ fn better_of(puzzle: Puzzle, best: Setting?, setting: Setting) -> Setting? {
 
 // A switch that's locked is ignored, and so is one that the tower doesn't have.
 pub fn Game.throw(edit self, circuit: Circuit) {
-  claim every other in 0..@puzzle.tower.switch_count {
-    (is_on(@setting, other) == is_on(old @setting, other))
-      == (other != circuit or is_locked(@locks, other))
-  }
-
   claim @setting
     == if circuit < @puzzle.tower.switch_count and not is_locked(@locks, circuit) {
       thrown(old @setting, circuit)

@@ -74,7 +74,8 @@ pub fn Puzzle.darkest_score(self) -> Int {
 
 // The words of the darkest answer, from the roof down.
 pub fn Puzzle.message(self) -> List<Text> {
-  claim result == @tower.readings(@darkest)
+  claim result.size == @tower.floors.size
+  claim every row, floor in @tower.floors { result[row] == floor.reading(@darkest) }
 
   @tower.readings(@darkest)
 }

@@ -4,9 +4,9 @@ import router
 import ./flock
 import ./game { Game, total_birds }
 import ./layout { Layout, NotFound }
+import ./night { Night }
 import ./play { Play }
 import ./progress
-import ./night { Night }
 import ./season
 import ./setting { Setting, all_on, is_on }
 import ./tower { Tower }

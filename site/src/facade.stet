@@ -1,11 +1,11 @@
 // The tower itself: a grid of windows, with what each floor spells beside it.
 import icons { Icon }
 import ./birds { Flight, Waiting }
+import ./cable
 import ./game { Game }
 import ./padlock { Padlock, padlock_on }
 import ./setting { Circuit, Setting, is_on }
 import ./tower { Floor, Tower, Window }
-import ./cable
 
 // A screen reader hears the floors numbered from the street up.
 pub fn floor_name(tower: Tower, row: Int) -> Text { "Floor {tower.floors.size - row}" }

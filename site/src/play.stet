@@ -5,13 +5,13 @@ import widgets/shortcuts { Command }
 import ./facade { Facade }
 import ./game { Game }
 import ./locks { is_locked, no_locks, unlocked_on }
+import ./night { Night }
 import ./notice
 import ./padlock { WordLock }
 import ./progress
 import ./remark
 import ./report { Banner, Report, Score }
 import ./saves { Move, Saves }
-import ./night { Night }
 import ./setting { Circuit }
 import ./stage { Stage }
 import ./switchboard { Switchboard }
